@@ -1,0 +1,25 @@
+// Small copies and polls for tests. A copy is written as text, with one letter for each block.
+import ./names { Edition, ItemId, LibraryId, PollId, digest_of }
+import ./polls { Ballot, Poll }
+
+pub const poller = LibraryId(0)
+pub const journal = ItemId(1)
+pub const first_edition = Edition(1)
+pub const poll_id = PollId { poller, number: 7 }
+
+pub fn libraries(numbers: [Int]) -> List<LibraryId> { numbers.map(number => LibraryId(number)) }
+
+pub fn blocks_of(letters: Str) -> List<List<u8>> {
+  letters.bytes.map(letter => List.filled(1, letter))
+}
+
+pub fn ballot_for(letters: Str, poll: PollId = poll_id) -> Ballot {
+  digests = blocks_of(letters).map(block => digest_of(block))
+  Ballot { poll, item: journal, edition: first_edition, digests }
+}
+
+// A poll that has invited libraries 1 to `peer_count`.
+pub fn open_poll(peer_count: Size, block_count: Size = 1) -> Poll {
+  invited = List.filled_by(peer_count, index => LibraryId(index + 1))
+  Poll(poll_id, journal, first_edition, block_count, invited)
+}

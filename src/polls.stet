@@ -1,0 +1,73 @@
+// One poll about one item, and which votes count in it.
+import ./names { Digest, Edition, ItemId, LibraryId, PollId }
+
+// What a voter's copy held when it was asked, as one digest for each block.
+pub data Ballot { poll: PollId, item: ItemId, edition: Edition, digests: List<Digest> }
+
+pub data Vote { voter: LibraryId, ballot: Ballot }
+
+// What became of a vote that arrived.
+pub type Reception = counted | other_edition | repeated | stale | uninvited
+
+pub type Poll {
+  pub readonly id: PollId,
+  pub readonly item: ItemId,
+  pub readonly edition: Edition,
+  pub readonly block_count: Size,
+  pub readonly invited: List<LibraryId>,
+  pub readonly answered: List<LibraryId> = [],
+  pub readonly votes: List<Vote> = [],  // only those that count
+}
+  // No library has two votes.
+  claim every later in 0..@votes.size {
+    every earlier in 0..later { @votes[earlier].voter != @votes[later].voter }
+  }
+  // Every vote was cast in this poll, about this edition of this item.
+  claim every vote in @votes {
+    vote.ballot.poll == @id and vote.ballot.item == @item and vote.ballot.edition == @edition
+  }
+  claim every vote in @votes { vote.ballot.digests.size == @block_count }
+  // Every vote comes from a peer that was asked.
+  claim every vote in @votes {
+    vote.voter != @id.poller and @invited.has(vote.voter) and @answered.has(vote.voter)
+  }
+
+pub fn Poll.new(
+  id: PollId,
+  item: ItemId,
+  edition: Edition,
+  block_count: Size,
+  take invited: List<LibraryId>,
+) -> Poll {
+  Poll { id, item, edition, block_count, invited }
+}
+
+// A library's first answer stands, even if a later one differs.
+pub fn Poll.record(edit self, take vote: Vote) -> Reception {
+  claim @votes == if result is :counted { old @votes + [vote] } else { old @votes }
+  claim (result is :counted)
+    == (vote.ballot.poll == @id
+      and vote.ballot.item == @item
+      and vote.ballot.edition == @edition
+      and vote.ballot.digests.size == @block_count
+      and vote.voter != @id.poller
+      and @invited.has(vote.voter)
+      and not (old @answered).has(vote.voter))
+
+  if vote.ballot.poll != @id or vote.ballot.item != @item { return :stale }
+  if vote.voter == @id.poller or not @invited.has(vote.voter) { return :uninvited }
+  if @answered.has(vote.voter) { return :repeated }
+
+  @answered.push(vote.voter)
+
+  // Damage doesn't add or remove blocks, so a copy of another length is another edition.
+  if vote.ballot.edition != @edition or vote.ballot.digests.size != @block_count {
+    return :other_edition
+  }
+
+  @votes.push(vote)
+  :counted
+}
+
+// The invited libraries that haven't answered yet.
+pub fn Poll.awaited(self) -> List<LibraryId> { @invited.filter(peer => not @answered.has(peer)) }
