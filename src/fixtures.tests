@@ -1,6 +1,7 @@
 // Small copies and polls for tests. A copy is written as text, with one letter for each block.
 import ./names { Edition, ItemId, LibraryId, PollId, digest_of }
-import ./polls { Ballot, Poll }
+import ./polls { Ballot, Poll, Vote }
+import ./verdicts { Policy }
 
 pub const poller = LibraryId(0)
 pub const journal = ItemId(1)
@@ -22,4 +23,16 @@ pub fn ballot_for(letters: Str, poll: PollId = poll_id) -> Ballot {
 pub fn open_poll(peer_count: Size, block_count: Size = 1) -> Poll {
   invited = List.filled_by(peer_count, index => LibraryId(index + 1))
   Poll(poll_id, journal, first_edition, block_count, invited)
+}
+
+pub const usual_policy = Policy { quorum: 3, majority: 75 }
+
+// A poll in which libraries 1, 2 and so on have voted for these copies.
+pub fn poll_of(copies: [Str]) -> Poll {
+  var poll = open_poll(copies.size, copies.first()?.size else 1)
+  for index, letters in copies {
+    _ = poll.record(Vote { voter: LibraryId(index + 1), ballot: ballot_for(letters) })
+  }
+
+  poll
 }

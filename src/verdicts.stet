@@ -1,0 +1,93 @@
+// What the votes of a poll say about each block.
+import ./names { Digest, LibraryId }
+import ./polls { Poll }
+
+// One peer's word is never enough, and a majority is more than half.
+pub type Quorum = Int where it >= 2, "must be at least 2"
+pub type Majority = Int where 51 <= it <= 100, "must be from 51 to 100"
+
+pub data Policy {
+  quorum: Quorum,      // how many peers it takes to audit an item, or to back a repair
+  majority: Majority,  // the percentage of the copies compared that makes a strong majority
+}
+
+pub type Verdict =
+  | sound             // a strong majority holds the poller's bytes
+  | outvoted(Digest)  // a strong majority, and a quorum, holds these other bytes
+  | divided           // no bytes have a strong majority
+  | too_few           // there aren't enough votes to say
+
+// How many peers voted that the block has this digest.
+pub spec fn support(poll: Poll, block: Int, digest: Digest) -> Int {
+  poll.votes.count(vote => vote.ballot.digests.get(block) == digest)
+}
+
+// The spec's condition for a repair. The poller's own copy counts against it.
+pub spec fn is_agreed(poll: Poll, policy: Policy, block: Int, digest: Digest) -> Bool {
+  backers = support(poll, block, digest)
+  backers >= policy.quorum and backers * 100 >= policy.majority * (poll.votes.size + 1)
+}
+
+spec fn has_strong_majority(
+  poll: Poll,
+  policy: Policy,
+  block: Int,
+  own: Digest,
+  digest: Digest,
+) -> Bool {
+  copies = support(poll, block, digest) + (if digest == own { 1 } else { 0 })
+  copies * 100 >= policy.majority * (poll.votes.size + 1)
+}
+
+// The peers who voted that the block has this digest.
+pub fn holders(poll: Poll, block: Int, digest: Digest) -> List<LibraryId> {
+  claim result.size == support(poll, block, digest)
+
+  var found = List<LibraryId>()
+  for vote in poll.votes {
+    if vote.ballot.digests.get(block) == digest { found.push(vote.voter) }
+  }
+
+  found
+}
+
+fn Policy.is_strong(self, share: Size, copies: Size) -> Bool { share * 100 >= @majority * copies }
+
+// Judges one block, whose digest in the poller's copy is `own`.
+pub fn judge(poll: Poll, policy: Policy, block: Int, own: Digest) -> Verdict {
+  require 0 <= block < poll.block_count
+
+  claim if result is :outvoted(winner) { winner != own and is_agreed(poll, policy, block, winner) }
+  claim if poll.votes.size < policy.quorum { result is :too_few }
+
+  // Agreement always wins, so the order in which the votes arrived can't matter.
+  claim every other: Digest {
+    if other != own and is_agreed(poll, policy, block, other) { result == :outvoted(other) }
+  }
+
+  // A block is called sound only if a strong majority holds it, and divided only if none does.
+  claim if result is :sound { has_strong_majority(poll, policy, block, own, own) }
+  claim (result is :divided)
+    == (poll.votes.size >= policy.quorum
+      and every digest: Digest { not has_strong_majority(poll, policy, block, own, digest) })
+
+  // Whatever the policy, a tie or a minority never overrules the other copies.
+  claim if result is :outvoted(winner) {
+    support(poll, block, winner) > poll.votes.size + 1 - support(poll, block, winner)
+  }
+
+  if poll.votes.size < policy.quorum { return :too_few }
+
+  copies = poll.votes.size + 1
+  if policy.is_strong(holders(poll, block, own).size + 1, copies) { return :sound }
+
+  for vote in poll.votes {
+    candidate = vote.ballot.digests[block]
+    backers = holders(poll, block, candidate).size
+    if policy.is_strong(backers, copies) {
+      return if backers >= policy.quorum { :outvoted(candidate) } else { :too_few }
+    }
+  }
+
+  :divided
+}

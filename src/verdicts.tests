@@ -1,0 +1,59 @@
+import ./fixtures { poll_of, usual_policy }
+import ./names { digest_of }
+
+// Judges a one-block item that the poller holds as "a".
+fn verdict_of(votes: Str, policy: Policy = usual_policy) -> Verdict {
+  judge(poll_of(votes.words().list()), policy, 0, digest_of("a"))
+}
+
+test "a peer's damage doesn't put a sound block in doubt" {
+  expect verdict_of(each("a a a", "a a x", "a x a a y a a")) == :sound
+}
+
+test "a strong majority outvotes the poller" {
+  expect verdict_of(each("b b b", "x b b b b b b", "a b b b b b b")) == :outvoted(digest_of("b"))
+}
+
+test "a close result is divided" {
+  expect verdict_of(each("a b b", "a b b b b b", "a a a a b b")) == :divided
+}
+
+test "peers who differ from the poller in different ways don't add up" {
+  expect verdict_of(each("w x y z", "b b b c c c")) == :divided
+}
+
+test "fewer votes than the quorum decide nothing" {
+  expect verdict_of(each("", "a a", "b b", "a b")) == :too_few
+}
+
+test "a majority that's smaller than the quorum decides nothing" {
+  expect verdict_of("b b b x", Policy { quorum: 4, majority: 60 }) == :too_few
+}
+
+test "a majority of 100 never repairs, since the poller's own copy disagrees" {
+  expect verdict_of("b b b b b b", Policy { quorum: 2, majority: 100 }) == :divided
+}
+
+type Letter = a | b | c
+type SmallQuorum = Int where 2 <= it <= 5
+
+test "matches a tally by hand" (letters: List<Letter>, quorum: SmallQuorum, majority: Majority) {
+  var tally = Map.of_pairs([(Letter.a, 1)])
+  for letter in letters { tally.increment(letter) }
+  leader = tally.entry_list().sorted_by(entry => -entry.value)[0]
+
+  expected: Verdict = if letters.size < quorum {
+    :too_few
+  } else if leader.value * 100 / (letters.size + 1) < majority {
+    :divided
+  } else if leader.key == :a {
+    :sound
+  } else if leader.value < quorum {
+    :too_few
+  } else {
+    :outvoted(digest_of(leader.key.name))
+  }
+
+  votes = letters.map(letter => letter.name).join(" ")
+  expect verdict_of(votes, Policy { quorum, majority }) == expected
+}
