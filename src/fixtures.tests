@@ -1,4 +1,5 @@
 // Small copies and polls for tests. A copy is written as text, with one letter for each block.
+import ./holdings { Holding }
 import ./names { Edition, ItemId, LibraryId, PollId, digest_of }
 import ./polls { Ballot, Poll, Vote }
 import ./verdicts { Policy }
@@ -35,4 +36,10 @@ pub fn poll_of(copies: [Str]) -> Poll {
   }
 
   poll
+}
+
+pub const start = Moment.epoch()
+
+pub fn holding_of(letters: Str, item: ItemId = journal) -> Holding {
+  Holding(item, first_edition, blocks_of(letters))
 }

@@ -1,0 +1,52 @@
+import ./fixtures {
+  ballot_for, blocks_of, first_edition, holding_of, journal, libraries, poll_id, poll_of, start,
+  usual_policy,
+}
+
+fn Holding.offer(edit self, poll: Poll, block: Int, letter: Str) -> Bool {
+  @repair(poll, usual_policy, block, copy letter.bytes, start)
+}
+
+test "a repair replaces one block, and keeps what it replaced" {
+  var holding = holding_of("axy")
+  expect holding.offer(poll_of(["abc", "abc", "abc"]), 1, "b")
+  expect holding.blocks == blocks_of("aby")
+  expect holding.repairs == [
+    Repair {
+      at: start,
+      poll: poll_id,
+      block: 1,
+      replaced: ['x'],
+      installed: ['b'],
+      backers: libraries([1, 2, 3]),
+      vote_count: 3,
+    },
+  ]
+}
+
+test "only the bytes that were agreed on are taken, and only for their block" {
+  var holding = holding_of("axy")
+  (block, letter) = each((1, "z"), (1, ""), (2, "b"), (0, "b"), (-1, "b"), (3, "b"))
+  expect not holding.offer(poll_of(["abc", "abc", "abc"]), block, letter)
+  expect holding == holding_of("axy")
+}
+
+test "a block that arrives twice is one repair" {
+  var holding = holding_of("x")
+  poll = poll_of(["a", "a", "a"])
+  expect holding.offer(poll, 0, "a")
+  expect not holding.offer(poll, 0, "a")
+  expect holding.repairs.size == 1
+}
+
+test "a poll about another edition or item repairs nothing" {
+  (item, edition) = each((journal, Edition(2)), (ItemId(2), first_edition))
+  var holding = Holding(item, edition, blocks_of("x"))
+  expect not holding.offer(poll_of(["a", "a", "a"]), 0, "a")
+}
+
+test "a ballot shows decay" {
+  var holding = holding_of("ab")
+  holding.decay(1, 0, 0x20)
+  expect holding.ballot(poll_id) == ballot_for("aB")
+}
