@@ -1,8 +1,7 @@
-// A library's copy of one item, with all that it remembers about it. Only this module changes
-// blocks.
+// A library's copy of one item, and its history. Only this module changes a block.
 import ./names { Edition, ItemId, LibraryId, PollId, digest_of }
 import ./polls { Ballot, Poll }
-import ./verdicts { Policy, Verdict, holders, is_agreed, judge }
+import ./verdicts { Policy, camps, holders, is_agreed, is_divided, judge }
 
 pub data Repair {
   at: Moment,
@@ -14,11 +13,28 @@ pub data Repair {
   vote_count: Size,
 }
 
+// A block that's waiting for a curator.
+pub data Dispute {
+  raised_at: Moment,
+  block: Int,
+  camps: List<List<LibraryId>>,  // the libraries, grouped by the bytes that they held
+}
+
+pub data ClosedDispute { dispute: Dispute, closed_at: Moment }
+
+// An outvoted block, and the peers who hold the bytes that won.
+pub data WantedBlock { block: Int, sources: List<LibraryId> }
+
+pub data Findings { is_conclusive: Bool, wanted: List<WantedBlock> }
+
 pub type Holding {
   pub readonly item: ItemId,
   pub readonly edition: Edition,
   pub readonly blocks: List<List<u8>>,
   pub readonly repairs: List<Repair> = [],
+  pub readonly disputes: Map<Int, Dispute> = Map(),  // the open ones, by block
+  pub readonly closed_disputes: List<ClosedDispute> = [],
+  pub readonly last_audit: Moment? = none,
 }
   claim every repair in @repairs { 0 <= repair.block < @blocks.size }
   // A repair, and the bytes that it replaced, stay on record for good.
@@ -39,8 +55,43 @@ fn Holding.is_subject_of(self, poll: Poll) -> Bool {
   poll.item == @item and poll.edition == @edition and poll.block_count == @blocks.size
 }
 
-fn Holding.verdict(self, poll: Poll, policy: Policy, block: Int) -> Verdict {
-  judge(poll, policy, block, digest_of(@blocks[block]))
+// Acts on a finished poll: raises a dispute for each divided block, and lists the outvoted ones.
+pub fn Holding.audit(edit self, poll: Poll, policy: Policy, now: Moment) -> Findings {
+  require @is_subject_of(poll)
+
+  claim @blocks == old @blocks
+  claim @last_audit == if result.is_conclusive { some(now) } else { old @last_audit }
+  claim if result.is_conclusive { poll.votes.size >= policy.quorum }
+  claim every block in 0..@blocks.size {
+    @disputes.has(block)
+      == ((old @disputes).has(block) or is_divided(poll, policy, block, digest_of(@blocks[block])))
+  }
+
+  var findings = Findings { is_conclusive: poll.votes.size >= policy.quorum, wanted: [] }
+  for block in 0..@blocks.size {
+    invariant every done in 0..@blocks.size {
+      @disputes.has(done)
+        == ((old @disputes).has(done)
+          or (done < block and is_divided(poll, policy, done, digest_of(@blocks[done]))))
+    }
+
+    own = digest_of(@blocks[block])
+    match judge(poll, policy, block, own) {
+      :sound => {}
+      :too_few => findings.is_conclusive = false
+      :outvoted(_) | :divided if @disputes.has(block) => {}
+      :outvoted(winner) =>
+        findings.wanted.push(WantedBlock { block, sources: holders(poll, block, winner) })
+      :divided => @disputes[block] = Dispute {
+        raised_at: now,
+        block,
+        camps: camps(poll, block, own),
+      }
+    }
+  }
+
+  if findings.is_conclusive { @last_audit = now }
+  findings
 }
 
 // Replaces a block with `bytes` if they're what the poll agreed on, and returns whether it did.
@@ -57,6 +108,7 @@ pub fn Holding.repair(
       and poll.edition == @edition
       and poll.block_count == @blocks.size
       and 0 <= block < @blocks.size
+      and not (old @disputes).has(block)
       and digest_of(bytes) != digest_of((old @blocks)[block])
       and is_agreed(poll, policy, block, digest_of(bytes)))
   claim if not result { self == old self }
@@ -73,9 +125,10 @@ pub fn Holding.repair(
   }
 
   if not @is_subject_of(poll) or not 0 <= block < @blocks.size { return false }
+  if @disputes.has(block) { return false }
 
   digest = digest_of(bytes)
-  if @verdict(poll, policy, block) != :outvoted(digest) { return false }
+  if judge(poll, policy, block, digest_of(@blocks[block])) != :outvoted(digest) { return false }
 
   replaced = replace(edit @blocks[block], bytes)
   @repairs.push(Repair {
@@ -90,6 +143,15 @@ pub fn Holding.repair(
 
   true
 }
+
+// Hands a block back to the polls. Returns false if it wasn't in dispute.
+pub fn Holding.close_dispute(edit self, block: Int, now: Moment) -> Bool {
+  dispute = @disputes.swap_remove(block) else return false
+  @closed_disputes.push(ClosedDispute { dispute, closed_at: now })
+  true
+}
+
+pub fn Holding.recatalog(edit self, edition: Edition) { @edition = edition }
 
 // Flips bits as a failing disk does, leaving no record. This is for the simulation, and no node
 // calls it.

@@ -50,3 +50,37 @@ test "a ballot shows decay" {
   holding.decay(1, 0, 0x20)
   expect holding.ballot(poll_id) == ballot_for("aB")
 }
+
+test "an audit judges each block by itself" {
+  var holding = holding_of("axc")
+  findings = holding.audit(poll_of(["abc", "abC", "abC"]), usual_policy, start)
+  expect findings.wanted == [WantedBlock { block: 1, sources: libraries([1, 2, 3]) }]
+  expect holding.disputes.values()
+    == [Dispute { raised_at: start, block: 2, camps: [libraries([0, 1]), libraries([2, 3])] }]
+  expect holding.last_audit == start
+}
+
+test "a poll that leaves any block short of votes isn't an audit" {
+  var holding = holding_of("ax")
+  poll = each(poll_of(["ab", "ab", "ab"]), poll_of(["ab", "ab", "ab", "ay"]))
+  expect holding.audit(poll, Policy { quorum: 4, majority: 60 }, start)
+    == Findings { is_conclusive: false, wanted: [] }
+  expect holding == holding_of("ax")
+}
+
+test "a disputed block waits for its curator, whatever later polls say" {
+  var holding = holding_of("a")
+  divided = poll_of(["a", "b", "b"])
+  unanimous = poll_of(["b", "b", "b"])
+  _ = holding.audit(divided, usual_policy, start)
+  _ = holding.audit(divided, usual_policy, start + 1h)
+  expect holding.disputes[0].raised_at == start
+
+  expect holding.audit(unanimous, usual_policy, start + 2h).wanted.is_empty()
+  expect not holding.offer(unanimous, 0, "b")
+
+  expect holding.close_dispute(0, start + 3h)
+  expect not holding.close_dispute(0, start + 3h)
+  expect holding.closed_disputes.size == 1
+  expect holding.offer(unanimous, 0, "b")
+}

@@ -39,6 +39,12 @@ spec fn has_strong_majority(
   copies * 100 >= policy.majority * (poll.votes.size + 1)
 }
 
+// The spec's condition for a dispute.
+pub spec fn is_divided(poll: Poll, policy: Policy, block: Int, own: Digest) -> Bool {
+  poll.votes.size >= policy.quorum
+    and every digest: Digest { not has_strong_majority(poll, policy, block, own, digest) }
+}
+
 // The peers who voted that the block has this digest.
 pub fn holders(poll: Poll, block: Int, digest: Digest) -> List<LibraryId> {
   claim result.size == support(poll, block, digest)
@@ -49,6 +55,17 @@ pub fn holders(poll: Poll, block: Int, digest: Digest) -> List<LibraryId> {
   }
 
   found
+}
+
+// Groups the poller and the voters by the bytes that they hold, with the poller's group first.
+pub fn camps(poll: Poll, block: Int, own: Digest) -> List<List<LibraryId>> {
+  var by_digest = Map<Digest, List<LibraryId>>()
+  by_digest[own] = [poll.id.poller]
+  for vote in poll.votes {
+    by_digest.get_or_insert(vote.ballot.digests[block], []).push(vote.voter)
+  }
+
+  by_digest.values()
 }
 
 fn Policy.is_strong(self, share: Size, copies: Size) -> Bool { share * 100 >= @majority * copies }
@@ -67,9 +84,7 @@ pub fn judge(poll: Poll, policy: Policy, block: Int, own: Digest) -> Verdict {
 
   // A block is called sound only if a strong majority holds it, and divided only if none does.
   claim if result is :sound { has_strong_majority(poll, policy, block, own, own) }
-  claim (result is :divided)
-    == (poll.votes.size >= policy.quorum
-      and every digest: Digest { not has_strong_majority(poll, policy, block, own, digest) })
+  claim (result is :divided) == is_divided(poll, policy, block, own)
 
   // Whatever the policy, a tie or a minority never overrules the other copies.
   claim if result is :outvoted(winner) {
