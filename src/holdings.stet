@@ -13,6 +13,9 @@ pub data Repair {
   vote_count: Size,
 }
 
+// A reversal keeps the bytes that it takes out too.
+pub data Reversal { at: Moment, displaced: List<u8> }
+
 // A block that's waiting for a curator.
 pub data Dispute {
   raised_at: Moment,
@@ -32,7 +35,8 @@ pub type Holding {
   pub readonly edition: Edition,
   pub readonly blocks: List<List<u8>>,
   pub readonly repairs: List<Repair> = [],
-  pub readonly disputes: Map<Int, Dispute> = Map(),  // the open ones, by block
+  pub readonly reversals: Map<Int, Reversal> = Map(),  // by position in `repairs`
+  pub readonly disputes: Map<Int, Dispute> = Map(),    // the open ones, by block
   pub readonly closed_disputes: List<ClosedDispute> = [],
   pub readonly last_audit: Moment? = none,
 }
@@ -140,6 +144,34 @@ pub fn Holding.repair(
     backers: holders(poll, block, digest),
     vote_count: poll.votes.size,
   })
+
+  true
+}
+
+// Puts back what a repair replaced. Returns false if there's no such repair, or it's already
+// reversed. The block goes into dispute, or the next poll would only repeat the repair.
+pub fn Holding.reverse_repair(edit self, index: Int, now: Moment) -> Bool {
+  claim result == (0 <= index < @repairs.size and not (old @reversals).has(index))
+  claim if not result { self == old self }
+  claim @blocks.size == (old @blocks).size
+  claim if result {
+    repair = @repairs[index]
+    @disputes.has(repair.block)
+      and @reversals.get(index) == Reversal { at: now, displaced: (old @blocks)[repair.block] }
+      and every block in 0..@blocks.size {
+        @blocks[block] == if block == repair.block { repair.replaced } else { (old @blocks)[block] }
+      }
+  }
+
+  repair = @repairs.get(index) else return false
+  if @reversals.has(index) { return false }
+
+  displaced = replace(edit @blocks[repair.block], repair.replaced)
+  @reversals[index] = Reversal { at: now, displaced }
+  if not @disputes.has(repair.block) {
+    sides: List<List<LibraryId>> = [[repair.poll.poller], repair.backers]
+    @disputes[repair.block] = Dispute { raised_at: now, block: repair.block, camps: sides }
+  }
 
   true
 }

@@ -84,3 +84,37 @@ test "a disputed block waits for its curator, whatever later polls say" {
   expect holding.closed_disputes.size == 1
   expect holding.offer(unanimous, 0, "b")
 }
+
+test "a reversed repair stays reversed until the curator closes its dispute" {
+  var holding = holding_of("x")
+  poll = poll_of(["a", "a", "a"])
+  expect holding.offer(poll, 0, "a")
+  expect holding.reverse_repair(0, start + 1h)
+  expect holding.reversals[0] == Reversal { at: start + 1h, displaced: ['a'] }
+
+  expect not holding.reverse_repair(each(-1, 0, 1), start + 2h)
+  expect not holding.offer(poll, 0, "a")
+  expect holding.blocks == blocks_of("x")
+
+  expect holding.close_dispute(0, start + 3h)
+  expect holding.offer(poll, 0, "a")
+}
+
+type Letter = a | b | c
+type Position = Int where 0 <= it < 2
+
+test "reversing the repairs, newest first, goes back through every earlier copy" (
+  repairs: List<(Position, Letter)>,
+) {
+  var holding = holding_of("ab"), earlier = List<List<List<u8>>>()
+  for (block, letter) in repairs {
+    before = holding.blocks
+    agreed = letter.name.repeat(2)
+    if holding.offer(poll_of([agreed, agreed, agreed]), block, letter.name) { earlier.push(before) }
+  }
+
+  for index, blocks in reverse earlier {
+    expect holding.reverse_repair(index, start)
+    expect holding.blocks == blocks
+  }
+}
