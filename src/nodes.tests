@@ -1,0 +1,95 @@
+import ./fixtures { ballot_for, holding_of, journal, libraries, poller, start, usual_policy }
+
+const config = Config { policy: usual_policy, sample_size: 4, poll_interval: 24h }
+
+fn node_holding(take collection: List<Holding>) -> Node {
+  Node(poller, config, libraries([0, 1, 2, 3, 4]), collection, start)
+}
+
+fn poll_number(number: Int) -> PollId { PollId { poller, number } }
+
+// Returns what the node sends, in order of recipient.
+fn Node.tick_at(edit self, elapsed: Duration) -> ignorable List<Envelope> {
+  var rng = random.new(1)
+  @tick(start + elapsed, edit rng).sorted_by(envelope => envelope.recipient)
+}
+
+fn Node.hear_votes(edit self, voters: [Int], letters: Str, poll: Int = 1) {
+  for voter in libraries(voters) {
+    _ = @receive(voter, :vote(ballot_for(letters, poll_number(poll))))
+  }
+}
+
+// A node whose first poll has just begun.
+fn polling_node(letters: Str) -> Node {
+  var node = node_holding([holding_of(letters)])
+  node.tick_at(0h)
+  node
+}
+
+fn recipients(envelopes: [Envelope]) -> List<Int> {
+  envelopes.map(envelope => Int(envelope.recipient))
+}
+
+test "a node invites its peers, and reminds the silent ones until the poll closes" {
+  var node = node_holding([holding_of("a")])
+  expect recipients(node.tick_at(0h)) == [1, 2, 3, 4]
+  node.hear_votes([1, 3], "a")
+  expect node.tick_at(3h).is_empty()
+  expect recipients(node.tick_at(4h)) == [2, 4]
+  expect node.tick_at(12h).is_empty()
+  expect node.holdings[journal].last_audit is none
+}
+
+test "a node votes on what it holds, and on nothing else" {
+  var node = node_holding([holding_of("ab")])
+  poll = PollId { poller: LibraryId(2), number: 5 }
+  expect node.receive(poll.poller, :invitation(poll, journal))
+    == Envelope { sender: poller, recipient: poll.poller, message: :vote(ballot_for("ab", poll)) }
+  expect node.receive(poll.poller, :invitation(poll, ItemId(9))) is none
+}
+
+test "a poll waits for its slowest vote, which may divide it" {
+  var node = polling_node("a")
+  node.hear_votes([1, 2, 3], "b")
+  node.tick_at(1h)
+  expect node.audit_count == 0
+
+  node.hear_votes([4], "a")
+  node.tick_at(2h)
+  expect node.holdings[journal].disputes.has(0)
+  expect node.holdings[journal].last_audit == start + 2h
+}
+
+test "repeating a vote doesn't make a quorum" {
+  var node = polling_node("a")
+  node.hear_votes([1, 1, 2, 1, 2], "b")
+  expect node.tick_at(12h).is_empty()
+  expect node.audit_count == 0
+  expect node.vote_counts[:repeated] == 3
+}
+
+test "votes for a poll that timed out or crashed don't count in the next" {
+  var node = polling_node("a")
+  node.hear_votes([1, 2], "b")
+  if each(true, false) { node.crash() }
+  expect node.tick_at(24h)[0].message == :invitation(poll_number(2), journal)
+
+  node.hear_votes([1, 2, 3, 4], "b", poll: 1)
+  node.hear_votes([3, 4], "b", poll: 2)
+  expect node.tick_at(36h).is_empty()
+  expect node.audit_count == 0
+  expect node.vote_counts[:stale] == 4
+}
+
+test "items take turns, even if nobody answers" {
+  var node = node_holding([holding_of("a"), holding_of("b", ItemId(2))])
+  for day, item in [1, 2, 1, 2] {
+    expect node.tick_at(24h * day)[0].message == :invitation(poll_number(day + 1), ItemId(item))
+  }
+}
+
+test "a node that holds nothing doesn't poll" {
+  var node = node_holding([])
+  expect node.tick_at(0h).is_empty()
+}
