@@ -2,6 +2,12 @@
 import ./names { ItemId, LibraryId, PollId }
 import ./polls { Ballot }
 
-pub type Message = invitation(PollId, ItemId) | vote(Ballot)
+pub data BlockRequest { poll: PollId, item: ItemId, block: Int }
+
+pub type Message =
+  | invitation(PollId, ItemId)
+  | vote(Ballot)
+  | block_request(BlockRequest)
+  | block_reply(BlockRequest, List<u8>)
 
 pub data Envelope { sender: LibraryId, recipient: LibraryId, message: Message }

@@ -1,13 +1,14 @@
 // The rules that each library's node follows. A node uses no ports: it's given the time and the
 // messages that arrive, and returns the messages to send.
 import random { Rng }
-import ./holdings { Holding }
-import ./messages { Envelope, Message }
-import ./names { ItemId, LibraryId, PollId }
+import ./holdings { Holding, WantedBlock }
+import ./messages { BlockRequest, Envelope, Message }
+import ./names { ItemId, LibraryId, PollId, digest_of }
 import ./polls { Poll, Reception, Vote }
-import ./verdicts { Policy }
+import ./verdicts { Policy, is_agreed }
 
 const voting_time = 12h
+const fetching_time = 12h
 const resend_interval = 4h
 
 pub data Config {
@@ -16,10 +17,10 @@ pub data Config {
   poll_interval: Duration,
 }
 
-type Phase = voting(closes_at: Moment)
+type Phase = voting | fetching(List<WantedBlock>)
 
 // The poll in progress, which is all that a crash loses.
-type Round { poll: Poll, phase: Phase, send_at: Moment }
+type Round { poll: Poll, phase: Phase, ends_at: Moment, send_at: Moment, attempt: Size = 0 }
 
 pub type Node {
   pub readonly id: LibraryId,
@@ -39,6 +40,30 @@ pub type Node {
     @poll_count >= old @poll_count
       and (if old @round is none and @round is not none { @poll_count > old @poll_count })
   }
+  // No message, timer or crash changes a block without the agreement of the open poll.
+  claim every pub method {
+    every item, before in old @holdings {
+      @holdings.get(item) is some(after)
+        and changes_are_agreed(before, after, old @round, @config.policy)
+    }
+  }
+
+// Each block that differs wasn't in dispute, has the bytes that the round's poll agreed on for this
+// edition, and has its old bytes on record.
+spec fn changes_are_agreed(before: Holding, after: Holding, round: Round?, policy: Policy) -> Bool {
+  after.blocks.size == before.blocks.size and every block in 0..before.blocks.size {
+    after.blocks[block] == before.blocks[block]
+      or (round is some(open)
+        and open.phase is :fetching(_)
+        and open.poll.item == before.item
+        and open.poll.edition == before.edition
+        and is_agreed(open.poll, policy, block, digest_of(after.blocks[block]))
+        and not before.disputes.has(block)
+        and after.repairs.last() is some(repair)
+        and repair.block == block
+        and repair.replaced == before.blocks[block])
+  }
+}
 
 pub fn Node.new(
   id: LibraryId,
@@ -55,27 +80,31 @@ pub fn Node.new(
 
 // Does whatever has come due.
 pub fn Node.tick(edit self, now: Moment, edit rng: Rng) -> List<Envelope> {
-  @close_poll_if_due(now)
-  if now >= @next_poll_at and @round?.phase is not some(:voting(_)) { @start_poll(now, edit rng) }
+  @end_phase_if_due(now)
+  if @round is none and now >= @next_poll_at { @start_poll(now, edit rng) }
 
   edit round = @round else return []
   if now < round.send_at { return [] }
 
+  requests = round.requests()
+  round.attempt += 1
   round.send_at = now + resend_interval
-  round.requests()
+  requests
 }
 
 // Handles one message, and returns the reply if it has one.
-pub fn Node.receive(edit self, sender: LibraryId, take message: Message) -> Envelope? {
+pub fn Node.receive(edit self, sender: LibraryId, take message: Message, now: Moment) -> Message? {
   match take message {
-    :invitation(poll, item) => {
-      holding = try @holdings.get(item)
-      return Envelope { sender: @id, recipient: sender, message: :vote(holding.ballot(poll)) }
-    }
+    :invitation(poll, item) => return :vote((try @holdings.get(item)).ballot(poll))
     :vote(ballot) => {
       reception = @record_vote(Vote { voter: sender, ballot })
       @vote_counts.increment(reception)
     }
+    :block_request(request) => {
+      holding = try @holdings.get(request.item)
+      return :block_reply(request, try holding.blocks.get(request.block))
+    }
+    :block_reply(request, bytes) => @accept_block(request, bytes, now)
   }
 
   none
@@ -96,30 +125,70 @@ fn Node.start_poll(edit self, now: Moment, edit rng: Rng) {
 
   @poll_count = id.number
   @next_poll_at = now + @config.poll_interval
-  @round = Round { poll, phase: :voting(now + voting_time), send_at: now }
+  @round = Round { poll, phase: :voting, ends_at: now + voting_time, send_at: now }
 }
 
 fn Node.record_vote(edit self, take vote: Vote) -> Reception {
   edit round = @round else return :stale
-  round.poll.record(vote)
+  if round.phase is :voting { round.poll.record(vote) } else { :stale }
 }
 
-// Reaching the quorum doesn't close a poll, since the slower votes may be the ones that divide it.
-fn Node.close_poll_if_due(edit self, now: Moment) {
-  edit round = @round else return
-  :voting(closes_at) = round.phase
-  if now < closes_at and not round.poll.awaited().is_empty() { return }
+fn Node.end_phase_if_due(edit self, now: Moment) {
+  round = @round else return
+  if now < round.ends_at and round.is_waiting() { return }
 
+  match round.phase {
+    :voting => @close_poll(now)
+    :fetching(_) => @round = none
+  }
+}
+
+fn Node.close_poll(edit self, now: Moment) {
+  round = @round.take() else return
   findings = @holdings[round.poll.item].audit(round.poll, @config.policy, now)
   if findings.is_conclusive { @audit_count += 1 }
-  @round = none
+  if findings.wanted.is_empty() { return }
+
+  @round = Round {
+    poll: round.poll,
+    phase: :fetching(findings.wanted),
+    ends_at: now + fetching_time,
+    send_at: now,
+  }
 }
 
-// Asks for all that the round is still waiting for.
+// It doesn't matter who sent the bytes, since they're only taken if they match the winning digest.
+fn Node.accept_block(edit self, request: BlockRequest, take bytes: List<u8>, now: Moment) {
+  edit round = @round else return
+  :fetching(wanted) = round.phase else return
+  if request.poll != round.poll.id { return }
+
+  if @holdings[round.poll.item].repair(round.poll, @config.policy, request.block, bytes, now) {
+    round.phase = :fetching(wanted.filter(other => other.block != request.block))
+  }
+}
+
+// Reaching the quorum doesn't end the voting, since the slower votes may be the ones that divide
+// it.
+fn Round.is_waiting(self) -> Bool {
+  match @phase {
+    :voting => not @poll.awaited().is_empty()
+    :fetching(wanted) => not wanted.is_empty()
+  }
+}
+
+// Asks for all that the round is waiting for. Each attempt at a block tries the next of its
+// sources, since the last one may be down, or may have decayed since it voted.
 fn Round.requests(self) -> List<Envelope> {
-  @poll.awaited().map(peer => Envelope {
-    sender: @poll.id.poller,
-    recipient: peer,
-    message: :invitation(@poll.id, @poll.item),
-  })
+  sender = @poll.id.poller
+  match @phase {
+    :voting => @poll.awaited().map(recipient => {
+      Envelope { sender, recipient, message: :invitation(@poll.id, @poll.item) }
+    })
+    :fetching(blocks) => blocks.map(wanted => {
+      recipient = wanted.sources[@attempt % wanted.sources.size]
+      request = BlockRequest { poll: @poll.id, item: @poll.item, block: wanted.block }
+      Envelope { sender, recipient, message: :block_request(request) }
+    })
+  }
 }

@@ -1,4 +1,6 @@
-import ./fixtures { ballot_for, holding_of, journal, libraries, poller, start, usual_policy }
+import ./fixtures {
+  ballot_for, blocks_of, holding_of, journal, libraries, poller, start, usual_policy,
+}
 
 const config = Config { policy: usual_policy, sample_size: 4, poll_interval: 24h }
 
@@ -16,7 +18,7 @@ fn Node.tick_at(edit self, elapsed: Duration) -> ignorable List<Envelope> {
 
 fn Node.hear_votes(edit self, voters: [Int], letters: Str, poll: Int = 1) {
   for voter in libraries(voters) {
-    _ = @receive(voter, :vote(ballot_for(letters, poll_number(poll))))
+    _ = @receive(voter, :vote(ballot_for(letters, poll_number(poll))), start)
   }
 }
 
@@ -44,9 +46,9 @@ test "a node invites its peers, and reminds the silent ones until the poll close
 test "a node votes on what it holds, and on nothing else" {
   var node = node_holding([holding_of("ab")])
   poll = PollId { poller: LibraryId(2), number: 5 }
-  expect node.receive(poll.poller, :invitation(poll, journal))
-    == Envelope { sender: poller, recipient: poll.poller, message: :vote(ballot_for("ab", poll)) }
-  expect node.receive(poll.poller, :invitation(poll, ItemId(9))) is none
+  expect node.receive(poll.poller, :invitation(poll, journal), start)
+    == :vote(ballot_for("ab", poll))
+  expect node.receive(poll.poller, :invitation(poll, ItemId(9)), start) is none
 }
 
 test "a poll waits for its slowest vote, which may divide it" {
@@ -92,4 +94,68 @@ test "items take turns, even if nobody answers" {
 test "a node that holds nothing doesn't poll" {
   var node = node_holding([])
   expect node.tick_at(0h).is_empty()
+}
+
+fn request_for(block: Int, poll: Int = 1) -> BlockRequest {
+  BlockRequest { poll: poll_number(poll), item: journal, block }
+}
+
+fn Node.hear_block(edit self, request: BlockRequest, letter: Str) {
+  _ = @receive(LibraryId(1), :block_reply(request, copy letter.bytes), start)
+}
+
+fn Node.holds(self, letters: Str) -> Bool { @holdings[journal].blocks == blocks_of(letters) }
+
+// A node that holds "ax", whose peers have all voted for "ab".
+fn outvoted_node() -> Node {
+  var node = polling_node("ax")
+  node.hear_votes([1, 2, 3, 4], "ab")
+  node
+}
+
+test "an outvoted block is fetched from one backer after another, until the right bytes come" {
+  var node = outvoted_node()
+  expect node.tick_at(1h) == [
+    Envelope { sender: poller, recipient: LibraryId(1), message: :block_request(request_for(1)) },
+  ]
+  node.hear_block(request_for(1), "z")
+  expect node.holds("ax")
+
+  expect recipients(node.tick_at(5h)) == [2]
+  node.hear_block(request_for(1), "b")
+  expect node.holds("ab")
+  expect node.tick_at(9h).is_empty()
+}
+
+test "a block isn't taken while the voting is open" {
+  var node = polling_node("x")
+  node.hear_votes([1, 2, 3], "a")
+  node.hear_block(request_for(0), "a")
+  expect node.holds("x")
+}
+
+test "a vote that comes after the voting has closed doesn't count" {
+  var node = polling_node("x")
+  node.hear_votes([1, 2, 3], "a")
+  node.tick_at(12h)
+  node.hear_votes([4], "x")
+  expect node.vote_counts[:stale] == 1
+}
+
+test "an agreement doesn't outlast its round" {
+  var node = outvoted_node()
+  node.tick_at(1h)
+  if each(true, false) { node.crash() } else { node.tick_at(each(13h, 24h)) }
+  node.hear_block(request_for(1, poll: each(1, 2)), "b")
+  expect node.holds("ax")
+}
+
+test "a node supplies the blocks that it has" {
+  var node = node_holding([holding_of("ab")])
+  expect node.receive(LibraryId(1), :block_request(request_for(1)), start)
+    == :block_reply(request_for(1), ['b'])
+
+  missing =
+    each(request_for(-1), request_for(2), BlockRequest { ..request_for(0), item: ItemId(9) })
+  expect node.receive(LibraryId(1), :block_request(missing), start) is none
 }
