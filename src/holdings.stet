@@ -42,9 +42,11 @@ pub type Holding {
 }
   claim every repair in @repairs { 0 <= repair.block < @blocks.size }
   // A repair, and the bytes that it replaced, stay on record for good.
-  claim every method {
-    @repairs.size >= (old @repairs).size and @repairs[..(old @repairs).size] == old @repairs
-  }
+  claim every method { is_prefix(old @repairs, @repairs) }
+
+pub spec fn is_prefix<T: Exact + Equal>(start: [T], whole: [T]) -> Bool {
+  start.size <= whole.size and whole[..start.size] == start
+}
 
 pub fn Holding.new(item: ItemId, edition: Edition, take blocks: List<List<u8>>) -> Holding {
   Holding { item, edition, blocks }
@@ -185,8 +187,7 @@ pub fn Holding.close_dispute(edit self, block: Int, now: Moment) -> Bool {
 
 pub fn Holding.recatalog(edit self, edition: Edition) { @edition = edition }
 
-// Flips bits as a failing disk does, leaving no record. This is for the simulation, and no node
-// calls it.
+// Flips bits as a failing disk does, leaving no record. This is for the simulation.
 pub fn Holding.decay(edit self, block: Int, offset: Int, flipped_bits: u8) {
   @blocks[block][offset] ^= flipped_bits
 }

@@ -1,9 +1,9 @@
 // The rules that each library's node follows. A node uses no ports: it's given the time and the
 // messages that arrive, and returns the messages to send.
 import random { Rng }
-import ./holdings { Holding, WantedBlock }
+import ./holdings { Holding, WantedBlock, is_prefix }
 import ./messages { BlockRequest, Envelope, Message }
-import ./names { ItemId, LibraryId, PollId, digest_of }
+import ./names { Edition, ItemId, LibraryId, PollId, digest_of }
 import ./polls { Poll, Reception, Vote }
 import ./verdicts { Policy, is_agreed }
 
@@ -16,6 +16,9 @@ pub data Config {
   sample_size: Size,  // how many peers each poll invites
   poll_interval: Duration,
 }
+
+// What a library's own curator may decide about an item. No message can carry one.
+pub type Ruling = close_dispute(block: Int) | reverse_repair(index: Int) | recatalog(Edition)
 
 type Phase = voting | fetching(List<WantedBlock>)
 
@@ -35,13 +38,23 @@ pub type Node {
 }
   // Only the newest poll is ever open.
   claim if @round is some(round) { round.poll.id == PollId { poller: @id, number: @poll_count } }
-  // A poll that has ended never opens again, and its number is never used again.
+  // A poll's number is never used again: unless the count rises, the open poll is the same one.
+  claim every method { @poll_count >= old @poll_count }
   claim every method {
-    @poll_count >= old @poll_count
-      and (if old @round is none and @round is not none { @poll_count > old @poll_count })
+    if @poll_count == old @poll_count and @round is some(after) {
+      old @round is some(before)
+        and before.poll.item == after.poll.item
+        and is_prefix(before.poll.votes, after.poll.votes)
+    }
+  }
+  // Nothing that happens to a node loses the record of a repair.
+  claim every pub method {
+    every item, before in old @holdings {
+      @holdings.get(item) is some(after) and is_prefix(before.repairs, after.repairs)
+    }
   }
   // No message, timer or crash changes a block without the agreement of the open poll.
-  claim every pub method {
+  claim every pub method except [apply_ruling, decay] {
     every item, before in old @holdings {
       @holdings.get(item) is some(after)
         and changes_are_agreed(before, after, old @round, @config.policy)
@@ -113,6 +126,29 @@ pub fn Node.receive(edit self, sender: LibraryId, take message: Message, now: Mo
 // Loses what's only in memory. The poll count has to survive, or an old vote could match a new
 // poll.
 pub fn Node.crash(edit self) { @round = none }
+
+// Returns false if there's no such item, dispute or repair. A ruling ends the round about its item,
+// so that votes from before it can't undo it.
+pub fn Node.apply_ruling(edit self, item: ItemId, ruling: Ruling, now: Moment) -> ignorable Bool {
+  claim if ruling is not :reverse_repair(_) {
+    every held, before in old @holdings { @holdings.get(held)?.blocks == before.blocks }
+  }
+
+  edit holding = @holdings.get(item) else return false
+  match ruling {
+    :close_dispute(block) => if not holding.close_dispute(block, now) { return false }
+    :reverse_repair(index) => if not holding.reverse_repair(index, now) { return false }
+    :recatalog(edition) => holding.recatalog(edition)
+  }
+
+  if @round?.poll.item == item { @round = none }
+  true
+}
+
+// Damages the node's disk, without the node knowing. This is for the simulation.
+pub fn Node.decay(edit self, item: ItemId, block: Int, offset: Int, flipped_bits: u8) {
+  @holdings[item].decay(block, offset, flipped_bits)
+}
 
 // Items take turns, so that one that can't be audited doesn't crowd out the rest.
 fn Node.start_poll(edit self, now: Moment, edit rng: Rng) {

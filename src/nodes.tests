@@ -159,3 +159,43 @@ test "a node supplies the blocks that it has" {
     each(request_for(-1), request_for(2), BlockRequest { ..request_for(0), item: ItemId(9) })
   expect node.receive(LibraryId(1), :block_request(missing), start) is none
 }
+
+test "a late copy of a block doesn't undo a curator's reversal" {
+  var node = polling_node("xy")
+  node.hear_votes([1, 2, 3, 4], "ab")
+  node.tick_at(1h)
+  node.hear_block(request_for(0), "a")
+  expect node.holds("ay")
+
+  expect node.apply_ruling(journal, :reverse_repair(0), start)
+  expect node.apply_ruling(journal, :close_dispute(0), start)
+  node.hear_block(request_for(0), "a")
+  expect node.holds("xy")
+}
+
+test "a repair can be reversed after a crash" {
+  var node = outvoted_node()
+  node.tick_at(1h)
+  node.hear_block(request_for(1), "b")
+  node.crash()
+  expect node.holds("ab")
+  expect node.apply_ruling(journal, :reverse_repair(0), start)
+  expect node.holds("ax")
+}
+
+test "votes about a copy's old edition don't count once it's recataloged" {
+  var node = outvoted_node()
+  expect node.apply_ruling(journal, :recatalog(Edition(2)), start)
+  expect node.tick_at(1h).is_empty()
+  expect node.audit_count == 0
+}
+
+test "a ruling about nothing changes nothing" {
+  var node = outvoted_node()
+  expect not node.apply_ruling(
+    each(journal, ItemId(9)),
+    each(:close_dispute(0), :reverse_repair(0)),
+    start,
+  )
+  expect node == outvoted_node()
+}
