@@ -1,0 +1,66 @@
+// A simulated library: a node, the machine that it runs on, and the truth about what it collected.
+import random { Rng }
+import /src/holdings { Holding }
+import /src/names { Edition, ItemId, LibraryId }
+import /src/nodes { Config, Node }
+import /src/verdicts { Policy }
+import ./publisher { first_edition, published_block, second_edition }
+import ./scenario { Scenario }
+
+pub data Library { node: Node, true_editions: Map<ItemId, Edition>, down_until: Moment }
+
+// An item, and the chance that a library collected its second edition.
+type Title { item: ItemId, second_edition_share: F64 }
+
+// A library's id is its position in the result.
+pub fn found_libraries(scenario: Scenario, start: Moment, edit rng: Rng) -> List<Library> {
+  config = Config {
+    policy: Policy { quorum: scenario.quorum, majority: scenario.majority },
+    sample_size: scenario.sample,
+    poll_interval: 24h * scenario.poll_days,
+  }
+
+  ids = List.filled_by(scenario.libraries, number => LibraryId(number))
+  var titles = List.filled_by(scenario.items, number => {
+    second_edition_share = if rng.chance(scenario.revised) { rng.float() } else { 0.0 }
+    Title { item: ItemId(number), second_edition_share }
+  })
+
+  var libraries = List<Library>()
+  for id in ids {
+    rng.shuffle(edit titles)  // Each library polls in its own order, and at its own hour.
+    first_poll_at = start + 1h * rng.below(24 * scenario.poll_days)
+
+    var collection = List<Holding>(), true_editions = Map<ItemId, Edition>()
+    for title in titles {
+      edition = if rng.chance(title.second_edition_share) { second_edition } else { first_edition }
+      cataloged_as = if rng.chance(scenario.miscataloged) { first_edition } else { edition }
+      blocks = List.filled_by(scenario.blocks, block => published_block(title.item, edition, block))
+      collection.push(Holding(title.item, cataloged_as, blocks))
+      true_editions[title.item] = edition
+    }
+
+    node = Node(id, config, ids, collection, first_poll_at)
+    libraries.push(Library { node, true_editions, down_until: start })
+  }
+
+  libraries
+}
+
+pub fn Library.is_running(self, now: Moment) -> Bool { now >= @down_until }
+
+// Whether these are the bytes that the library first collected for the block.
+pub fn Library.is_authentic(self, item: ItemId, block: Int, bytes: [u8]) -> Bool {
+  bytes == published_block(item, @true_editions[item], block)
+}
+
+pub fn Library.damaged_block_count(self) -> Int {
+  var count = 0
+  for item, holding in @node.holdings {
+    for block, bytes in holding.blocks {
+      if not @is_authentic(item, block, bytes) { count += 1 }
+    }
+  }
+
+  count
+}

@@ -1,0 +1,27 @@
+// Everything that decides how a simulation goes. The same scenario always gives the same run.
+import /src/verdicts { Majority, Quorum }
+import ./network { Probability }
+
+pub type Count = Size where it >= 1, "must be at least 1"
+
+// A run and one more interval have to fit in the clock's range, which is about 18,000 years.
+pub type Days = Int where 1 <= it <= 3_000_000, "must be from 1 to 3,000,000"
+
+pub data Scenario {
+  seed: Int = 1,                    // chooses the run
+  days: Days = 365,                 // how long to simulate
+  libraries: Count = 12,            // how many libraries there are
+  items: Count = 20,                // how many items they all collect
+  blocks: Count = 8,                // how many blocks an item has
+  poll_days: Days = 1,              // days between a library's polls
+  sample: Count = 8,                // how many peers a poll invites
+  quorum: Quorum = 3,               // peers needed for an audit, and to back a repair
+  majority: Majority = 75,          // percentage of the copies compared that's a strong majority
+  revised: Probability = 0.25,      // chance that an item has a second edition
+  miscataloged: Probability = 0.2,  // chance that a copy of it is cataloged as the first
+  decay: Probability = 0.0002,      // chance each day that a block is damaged
+  crash: Probability = 0.01,        // average crashes a day of each running library
+  loss: Probability = 0.1,          // chance that a message is lost
+  repeat: Probability = 0.05,       // chance that a message arrives twice
+  delay: Probability = 0.02,        // chance that a message is days late
+} where quorum <= sample, "--quorum can't be more than --sample"

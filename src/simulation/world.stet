@@ -1,0 +1,89 @@
+// Runs the libraries an hour at a time, while their disks decay and their machines crash.
+import random { Rng }
+import /src/messages { Envelope }
+import /src/names { ItemId }
+import ./library { Library, found_libraries }
+import ./network { Faults, Network }
+import ./scenario { Scenario }
+
+pub const start = Moment.epoch()
+const max_outage_hours = 72
+
+pub type World {
+  pub readonly scenario: Scenario,
+  pub readonly now: Moment = start,
+  pub readonly libraries: List<Library>,
+  pub readonly network: Network,
+  pub readonly decay_count: Size = 0,
+  pub readonly crash_count: Size = 0,
+  rng: Rng,
+}
+
+pub fn run(scenario: Scenario) -> World {
+  var world = World(scenario)
+  for _ in 0..scenario.days { world.run_day() }
+  world
+}
+
+fn World.new(scenario: Scenario) -> World {
+  var rng = random.stream(scenario.seed, 0)
+  libraries = found_libraries(scenario, start, edit rng)
+  faults = Faults { loss: scenario.loss, repeat: scenario.repeat, delay: scenario.delay }
+  World { scenario, libraries, network: Network(faults, random.stream(scenario.seed, 1)), rng }
+}
+
+fn World.run_day(edit self) {
+  @decay_disks()
+  for _ in 0..24 { @run_hour() }
+}
+
+fn World.run_hour(edit self) {
+  @crash_machines()
+  @deliver_messages()
+  for edit library in @libraries {
+    if not library.is_running(@now) { continue }
+    for envelope in library.node.tick(@now, edit @rng) { @network.send(envelope, @now) }
+  }
+
+  @now += 1h
+}
+
+// A disk decays whether or not its machine is running.
+fn World.decay_disks(edit self) {
+  for edit library in @libraries {
+    for number in 0..@scenario.items {
+      for block in 0..@scenario.blocks {
+        if not @rng.chance(@scenario.decay) { continue }
+
+        item = ItemId(number)
+        offset = @rng.below(library.node.holdings[item].blocks[block].size)
+        library.node.decay(item, block, offset, u8(@rng.between(1, 255)))
+        @decay_count += 1
+      }
+    }
+  }
+}
+
+fn World.crash_machines(edit self) {
+  for edit library in @libraries {
+    if library.is_running(@now) and @rng.chance(@scenario.crash / 24.0) {
+      library.node.crash()
+      library.down_until = @now + 1h * @rng.between(1, max_outage_hours)
+      @crash_count += 1
+    }
+  }
+}
+
+// A message that reaches a library that's down is gone.
+fn World.deliver_messages(edit self) {
+  while @network.next_arrival(@now) is some(arrived) {
+    edit library = @libraries[Int(arrived.recipient)]
+    if not library.is_running(@now) { continue }
+
+    reply = library.node.receive(arrived.sender, arrived.message, @now) else continue
+    @network.send(
+      Envelope { sender: arrived.recipient, recipient: arrived.sender, message: reply },
+      @now,
+    )
+  }
+}
