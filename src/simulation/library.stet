@@ -7,7 +7,12 @@ import /src/verdicts { Policy }
 import ./publisher { first_edition, published_block, second_edition }
 import ./scenario { Scenario }
 
-pub data Library { node: Node, true_editions: Map<ItemId, Edition>, down_until: Moment }
+pub data Library {
+  node: Node,
+  true_editions: Map<ItemId, Edition>,
+  down_until: Moment,
+  reviewed_at: Moment,  // the curator's last visit
+}
 
 // An item, and the chance that a library collected its second edition.
 type Title { item: ItemId, second_edition_share: F64 }
@@ -41,7 +46,7 @@ pub fn found_libraries(scenario: Scenario, start: Moment, edit rng: Rng) -> List
     }
 
     node = Node(id, config, ids, collection, first_poll_at)
-    libraries.push(Library { node, true_editions, down_until: start })
+    libraries.push(Library { node, true_editions, down_until: start, reviewed_at: start })
   }
 
   libraries

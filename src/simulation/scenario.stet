@@ -17,6 +17,7 @@ pub data Scenario {
   sample: Count = 8,                // how many peers a poll invites
   quorum: Quorum = 3,               // peers needed for an audit, and to back a repair
   majority: Majority = 75,          // percentage of the copies compared that's a strong majority
+  curator_days: Days = 30,          // days between the curators' visits
   revised: Probability = 0.25,      // chance that an item has a second edition
   miscataloged: Probability = 0.2,  // chance that a copy of it is cataloged as the first
   decay: Probability = 0.0002,      // chance each day that a block is damaged

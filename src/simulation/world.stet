@@ -2,6 +2,7 @@
 import random { Rng }
 import /src/messages { Envelope }
 import /src/names { ItemId }
+import ./curator
 import ./library { Library, found_libraries }
 import ./network { Faults, Network }
 import ./scenario { Scenario }
@@ -19,6 +20,8 @@ pub type World {
   rng: Rng,
 }
 
+pub fn whole_days(duration: Duration) -> Int { duration / 24h }
+
 pub fn run(scenario: Scenario) -> World {
   var world = World(scenario)
   for _ in 0..scenario.days { world.run_day() }
@@ -35,6 +38,9 @@ fn World.new(scenario: Scenario) -> World {
 fn World.run_day(edit self) {
   @decay_disks()
   for _ in 0..24 { @run_hour() }
+  if whole_days(@now - start) % @scenario.curator_days == 0 {
+    curator.visit_all(edit @libraries, @now)
+  }
 }
 
 fn World.run_hour(edit self) {

@@ -1,4 +1,5 @@
 import /src/holdings { Holding }
+import ./publisher { second_edition }
 
 // Few items, so that each is polled often and late votes meet later polls about the same item.
 const small = Scenario { days: 60, libraries: 9, items: 2, blocks: 4, revised: 0.0, decay: 0.01 }
@@ -43,7 +44,7 @@ test "libraries rebuild an item even though none of them has a whole copy" {
   for block, edit library in world.libraries { library.node.decay(ItemId(0), block, 0, 1) }
   expect world.damaged_block_count() == 9
 
-  for _ in 0..10 { world.run_day() }
+  world.run_days(10)
   expect world.damaged_block_count() == 0
   expect world.total(holding => holding.repairs.size) == 9
 }
@@ -61,4 +62,45 @@ test "votes that all come too late audit nothing" {
     expect library.node.vote_counts.keys() == [:stale]
     expect library.node.audit_count == 0
   }
+}
+
+const calm = Scenario { ..small, items: 1, decay: 0.0, crash: 0.0, loss: 0.0, delay: 0.0 }
+
+// A world where this many of the nine libraries hold a second edition, cataloged as the first.
+fn world_with_miscataloged(copies: Int) -> World {
+  for seed in 0..1000 {
+    world = World(Scenario { ..calm, seed, revised: 1.0, miscataloged: 1.0, curator_days: 5 })
+    if world.libraries.count(library => library.true_editions[ItemId(0)] == second_edition)
+        == copies {
+      return world
+    }
+  }
+
+  panic("one of these seeds gives each number of copies")
+}
+
+fn World.run_days(edit self, days: Int) {
+  for _ in 0..days { @run_day() }
+}
+
+test "a common miscataloged edition divides every poll, until the curators correct it" {
+  var world = world_with_miscataloged(4)
+  world.run_days(4)
+  expect world.total(holding => holding.disputes.size) == 9
+
+  world.run_days(10)
+  expect world.total(holding => holding.disputes.size) == 0
+  expect world.total(holding => holding.closed_disputes.size) == 9
+  expect world.total(holding => holding.repairs.size) == 0
+}
+
+test "a lone miscataloged edition is taken for damage, and its curator gets it back for good" {
+  var world = world_with_miscataloged(1)
+  world.run_days(4)
+  expect world.damaged_block_count() == 1
+
+  world.run_days(10)
+  expect world.damaged_block_count() == 0
+  expect world.total(holding => holding.repairs.size) == 1
+  expect world.total(holding => holding.reversals.size) == 1
 }

@@ -1,0 +1,46 @@
+// A stand-in for a library's curator, who can find out what was published, as no node can.
+import /src/holdings { Dispute }
+import /src/names { ItemId }
+import ./library { Library }
+
+// The curator of each running library reviews its new repairs, and settles its disputes.
+pub fn visit_all(edit libraries: [Library], now: Moment) {
+  for position in 0..libraries.size {
+    if not libraries[position].is_running(now) { continue }
+
+    for item in libraries[position].node.holdings.keys() {
+      reverse_wrong_repairs(edit libraries[position], item, now)
+      for dispute in libraries[position].node.holdings[item].disputes.values() {
+        correct_catalogs(edit libraries, item, dispute, now)
+        libraries[position].node.apply_ruling(item, :close_dispute(dispute.block), now)
+      }
+    }
+
+    libraries[position].reviewed_at = now
+  }
+}
+
+// The newest goes first, so that a block that was repaired twice ends up with its oldest bytes.
+fn reverse_wrong_repairs(edit library: Library, item: ItemId, now: Moment) {
+  for index in reverse 0..library.node.holdings[item].repairs.size {
+    repair = library.node.holdings[item].repairs[index]
+    if repair.at < library.reviewed_at { return }
+
+    if not library.is_authentic(item, repair.block, repair.installed) {
+      library.node.apply_ruling(item, :reverse_repair(index), now)
+    }
+  }
+}
+
+// Has each running library in the dispute check which edition it really holds.
+fn correct_catalogs(edit libraries: [Library], item: ItemId, dispute: Dispute, now: Moment) {
+  for camp in dispute.camps {
+    for id in camp {
+      edit library = libraries[Int(id)]
+      edition = library.true_editions[item]
+      if library.is_running(now) and library.node.holdings[item].edition != edition {
+        library.node.apply_ruling(item, :recatalog(edition), now)
+      }
+    }
+  }
+}
