@@ -1,8 +1,10 @@
 // Everything that decides how a simulation goes. The same scenario always gives the same run.
+import cli
 import /src/verdicts { Majority, Quorum }
 import ./network { Probability }
 
-pub type Count = Size where it >= 1, "must be at least 1"
+// No list can be longer than this.
+pub type Count = Int where 1 <= it <= (1 << 56), "must be from 1 to 2^56"
 
 // A run and one more interval have to fit in the clock's range, which is about 18,000 years.
 pub type Days = Int where 1 <= it <= 3_000_000, "must be from 1 to 3,000,000"
@@ -26,3 +28,5 @@ pub data Scenario {
   repeat: Probability = 0.05,       // chance that a message arrives twice
   delay: Probability = 0.02,        // chance that a message is days late
 } where quorum <= sample, "--quorum can't be more than --sample"
+
+pub Scenario is cli.Cli

@@ -1,5 +1,6 @@
 // Runs the libraries an hour at a time, while their disks decay and their machines crash.
 import random { Rng }
+import /src/holdings { Holding }
 import /src/messages { Envelope }
 import /src/names { ItemId }
 import ./curator
@@ -92,4 +93,13 @@ fn World.deliver_messages(edit self) {
       @now,
     )
   }
+}
+
+// Adds up a number from every library's copy of every item.
+pub fn World.total(self, count: fn(Holding) -> Int) -> Int {
+  @libraries.sum(library => library.node.holdings.values().sum(holding => count(holding)))
+}
+
+pub fn World.damaged_block_count(self) -> Int {
+  @libraries.sum(library => library.damaged_block_count())
 }

@@ -1,17 +1,8 @@
-import /src/holdings { Holding }
 import ./publisher { second_edition }
 
 // Few items, so that each is polled often and late votes meet later polls about the same item.
 const small = Scenario { days: 60, libraries: 9, items: 2, blocks: 4, revised: 0.0, decay: 0.01 }
 const stormy = Scenario { ..small, crash: 0.1, loss: 0.2, repeat: 0.5, delay: 0.1 }
-
-fn World.total(self, count: fn(Holding) -> Int) -> Int {
-  @libraries.sum(library => library.node.holdings.values().sum(holding => count(holding)))
-}
-
-fn World.damaged_block_count(self) -> Int {
-  @libraries.sum(library => library.damaged_block_count())
-}
 
 test "without decay, no fault of the network or crash causes a repair or a dispute" (seed: Int) {
   world = run(Scenario { ..stormy, seed, days: 20, decay: 0.0, revised: 1.0, miscataloged: 0.0 })

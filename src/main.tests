@@ -1,0 +1,50 @@
+// These tests run the real main on a simulated machine.
+import server/scenarios { CommandResult, run_command }
+
+fn with_tool(scene: fn()) { scenarios.run(main, autostart: false, scene) }
+
+const faultless = "--revised 0 --decay 0 --crash 0 --loss 0 --repeat 0 --delay 0"
+
+test "a library with no peers polls, but audits nothing" with scenarios {
+  with_tool(() => {
+    expected = """
+      1 library, 1 item of 8 blocks, 3 days, seed 1
+
+      Crashes   0 in all
+      Messages  0 sent, 0 lost, 0 repeated, 0 delayed
+      Votes     0 counted, 0 for other editions, 0 repeated, 0 too late, 0 uninvited
+      Polls     3 started, 0 conclusive
+      Blocks    0 struck by decay, 0 damaged at the end
+      Repairs   0 made, 0 reversed
+      Disputes  0 raised, 0 still open
+
+      """
+    expect run_command("--libraries 1 --items 1 --days 3 {faultless}")
+      == CommandResult { stdout: expected }
+  })
+}
+
+test "a seed repeats its run, and another seed gives another" with scenarios {
+  with_tool(() => {
+    first = run_command("--days 20 --seed 5")
+    expect run_command("--days 20 --seed 5") == first
+    expect run_command("--days 20 --seed 6").stdout.replace("seed 6", "seed 5") != first.stdout
+  })
+}
+
+test "a setting that's out of range is refused" with scenarios {
+  with_tool(() => {
+    for (arguments, problem) in [
+      ("--quorum 1", "--quorum: must be at least 2"),
+      ("--quorum 9", "--quorum can't be more than --sample"),
+      ("--majority 50", "--majority: must be from 51 to 100"),
+      ("--loss 1.5", "--loss: must be from 0 to 1"),
+      ("--items 0", "--items: must be from 1 to 2^56"),
+      ("--sample 9223372036854775807", "--sample: must be from 1 to 2^56"),
+      ("--poll-days 0", "--poll-days: must be from 1 to 3,000,000"),
+    ] {
+      expect run_command(arguments)
+        == CommandResult { exit_code: 2, stderr: "audit: {problem} (see --help)\n" }
+    }
+  })
+}
