@@ -18,6 +18,14 @@ test "a library with no peers polls, but audits nothing" with scenarios {
       Repairs   0 made, 0 reversed
       Disputes  0 raised, 0 still open
 
+      Repairs, reversed and then newest first: none
+
+      Disputes, open and then newest first: none
+
+      Items longest without an audit (1 of 1)
+      item  days  library  edition  last audit
+      0     3     0        1        never
+
       """
     expect run_command("--libraries 1 --items 1 --days 3 {faultless}")
       == CommandResult { stdout: expected }

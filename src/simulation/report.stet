@@ -1,14 +1,23 @@
 // Tells what happened in a simulation.
 import unicode
+import /src/holdings { Dispute, Holding }
+import /src/names { ItemId, LibraryId }
 import /src/polls { Reception }
-import ./world { World }
+import ./world { World, start, whole_days }
 
-pub fn report(world: World) -> Text {
+// Each list is cut to `max_rows`.
+pub fn report(world: World, max_rows: Size) -> Text {
   scenario = world.scenario
   libraries = scenario.libraries.with_noun("library", "libraries")
   items = "{scenario.items.with_noun("item")} of {scenario.blocks.with_noun("block")}"
   heading = "{libraries}, {items}, {scenario.days.with_noun("day")}, seed {scenario.seed}\n"
-  [heading, summary(world)].join("\n")
+  [
+    heading,
+    summary(world),
+    repair_list(world, max_rows),
+    dispute_list(world, max_rows),
+    neglect_list(world, max_rows),
+  ].join("\n")
 }
 
 table describe(reception: Reception) -> Str {
@@ -57,4 +66,108 @@ fn summary(world: World) -> Text {
 
 fn summary_row(title: Str, counts: [(Int, Str)]) -> List<Text> {
   [title, counts.map(((count, label)) => "{count.with_commas()} {label}").join(", ")]
+}
+
+// A line of a list. Those with the lowest ranks are shown.
+type Row { rank: (Int, Int), cells: List<Text> }
+
+fn format_list(title: Str, headings: List<Text>, take rows: List<Row>, max_rows: Size) -> Text {
+  if rows.is_empty() { return "{title}: none\n" }
+
+  rows.sort_by(row => row.rank)
+  shown = rows.first_items(max_rows).map(row => row.cells)
+  "{title} ({shown.size.with_commas()} of {rows.size.with_commas()})\n"
+    + unicode.format_table([headings] + shown, [])
+}
+
+// The first day is day 0.
+fn day_of(moment: Moment) -> Int { whole_days(moment - start) }
+
+fn repair_list(world: World, max_rows: Size) -> Text {
+  var rows = List<Row>()
+  for library in world.libraries {
+    for item, holding in library.node.holdings {
+      for index, repair in holding.repairs {
+        day = day_of(repair.at)
+        votes = "{repair.backers.size} of {repair.vote_count}"
+        status = if holding.reversals.get(index) is some(reversal) {
+          "reversed on day {day_of(reversal.at)}"
+        } else {
+          "stands"
+        }
+
+        cells: List<Text> = [
+          "{day}",
+          "{library.node.id}",
+          "{item}",
+          "{repair.block}",
+          votes,
+          status,
+        ]
+        rows.push(Row { rank: (if holding.reversals.has(index) { 0 } else { 1 }, -day), cells })
+      }
+    }
+  }
+
+  format_list(
+    "Repairs, reversed and then newest first",
+    ["day", "library", "item", "block", "votes", "status"],
+    rows,
+    max_rows,
+  )
+}
+
+fn dispute_list(world: World, max_rows: Size) -> Text {
+  var rows = List<Row>()
+  for library in world.libraries {
+    id = library.node.id
+    for item, holding in library.node.holdings {
+      for _, dispute in holding.disputes { rows.push(dispute_row(id, item, dispute, none)) }
+      for closed in holding.closed_disputes {
+        rows.push(dispute_row(id, item, closed.dispute, closed.closed_at))
+      }
+    }
+  }
+
+  format_list(
+    "Disputes, open and then newest first",
+    ["day", "library", "item", "block", "split", "status"],
+    rows,
+    max_rows,
+  )
+}
+
+fn dispute_row(library: LibraryId, item: ItemId, dispute: Dispute, closed_at: Moment?) -> Row {
+  day = day_of(dispute.raised_at)
+  split = dispute.camps.map(camp => "{camp.size}").join("-")
+  status = if closed_at is some(moment) { "closed on day {day_of(moment)}" } else { "open" }
+  Row {
+    rank: (if closed_at is none { 0 } else { 1 }, -day),
+    cells: ["{day}", "{library}", "{item}", "{dispute.block}", split, status],
+  }
+}
+
+fn unaudited_since(holding: Holding) -> Moment { holding.last_audit else start }
+
+// An audit only checks the poller's copy, so an item has waited as long as its most neglected copy.
+fn neglect_list(world: World, max_rows: Size) -> Text {
+  rows = List.filled_by(world.scenario.items, number => {
+    item = ItemId(number)
+    worst = world.libraries.min_by(library => unaudited_since(library.node.holdings[item]))
+      else panic("a scenario has at least one library")
+    holding = worst.node.holdings[item]
+    wait = world.now - unaudited_since(holding)
+    last_audit = if holding.last_audit is some(moment) { "day {day_of(moment)}" } else { "never" }
+    Row {
+      rank: (-wait.seconds(), number),
+      cells: ["{item}", "{whole_days(wait)}", "{worst.node.id}", "{holding.edition}", last_audit],
+    }
+  })
+
+  format_list(
+    "Items longest without an audit",
+    ["item", "days", "library", "edition", "last audit"],
+    rows,
+    max_rows,
+  )
 }

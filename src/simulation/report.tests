@@ -1,0 +1,64 @@
+import ./scenario { Scenario }
+import ./world { run }
+
+// This has reversed and standing repairs, open and closed disputes, and copies never audited.
+const eventful = Scenario { days: 55, items: 10, revised: 0.7, decay: 0.005 }
+
+// The words of each line of a list, below its title and headings.
+fn rows_of(list: Str) -> List<List<Text>> {
+  list.lines()[2..].map(line => line.words().map(word => "{word}"))
+}
+
+fn number(word: Str) -> Int { word.to_int() else panic("this column holds numbers") }
+
+fn World.holding_at(self, library: Str, item: Str) -> read Holding {
+  @libraries[number(library)].node.holdings[ItemId(number(item))]
+}
+
+test "every repair is listed, reversed and then newest first" {
+  world = run(eventful)
+  rows = rows_of(repair_list(world, 1000))
+  expect rows.size == world.total(holding => holding.repairs.size)
+  expect 0
+    < rows.count(row => row[7] == "reversed")
+    == world.total(holding => holding.reversals.size)
+  expect rows.map(row => (row[7] == "stands", -number(row[0]))).is_sorted()
+  for row in rows {
+    expect world.holding_at(row[1], row[2]).repairs.any(repair => {
+      [day_of(repair.at), repair.block, repair.backers.size, repair.vote_count]
+        == [number(row[0]), number(row[3]), number(row[4]), number(row[6])]
+    })
+  }
+}
+
+test "every dispute is listed, open and then newest first" {
+  world = run(eventful)
+  rows = rows_of(dispute_list(world, 1000))
+  open = rows.filter(row => row[5] == "open")
+  expect 0 < open.size == world.total(holding => holding.disputes.size)
+  expect 0 < rows.size - open.size == world.total(holding => holding.closed_disputes.size)
+  expect rows.map(row => (row[5] == "closed", -number(row[0]))).is_sorted()
+  expect open.all(row => world.holding_at(row[1], row[2]).disputes.has(number(row[3])))
+}
+
+test "each item is listed by the copy that has waited longest for an audit" {
+  world = run(eventful)
+  rows = rows_of(neglect_list(world, 1000))
+  expect rows.map(row => number(row[0])).sorted() == List.filled_by(10, item => item)
+  expect rows.map(row => -number(row[1])).is_sorted()
+  expect rows[0][1] == "55" and rows[0][4] == "never"
+  for row in rows {
+    waits = world.libraries.map(library => {
+      whole_days(world.now - (library.node.holdings[ItemId(number(row[0]))].last_audit else start))
+    })
+
+    expect waits.max() == number(row[1]) and waits[number(row[2])] == number(row[1])
+  }
+}
+
+test "a list that's cut keeps its top, and says how long it was" {
+  world = run(eventful)
+  short = neglect_list(world, 3)
+  expect short.starts_with("Items longest without an audit (3 of 10)\n")
+  expect rows_of(short) == rows_of(neglect_list(world, 10))[..3]
+}
