@@ -12,9 +12,9 @@ pub data Policy {
 }
 
 pub type Verdict =
-  | sound             // a strong majority holds the poller's bytes
+  | sound             // a strong majority holds the poller's bytes, or all dissent is random damage
   | outvoted(Digest)  // a strong majority, and a quorum, holds these other bytes
-  | divided           // no bytes have a strong majority
+  | divided           // the result is too close to call
   | too_few           // there aren't enough votes to say
 
 // How many peers voted that the block has this digest.
@@ -39,9 +39,17 @@ spec fn has_strong_majority(
   copies * 100 >= policy.majority * (poll.votes.size + 1)
 }
 
+// Random damage differs from copy to copy, while an edition is shared. So if most copies match the
+// poller's, and no two of the rest match each other, the trouble is theirs.
+spec fn is_dissent_random(poll: Poll, block: Int, own: Digest) -> Bool {
+  (support(poll, block, own) + 1) * 2 > poll.votes.size + 1
+    and every other: Digest { other == own or support(poll, block, other) <= 1 }
+}
+
 // The spec's condition for a dispute.
 pub spec fn is_divided(poll: Poll, policy: Policy, block: Int, own: Digest) -> Bool {
   poll.votes.size >= policy.quorum
+    and not is_dissent_random(poll, block, own)
     and every digest: Digest { not has_strong_majority(poll, policy, block, own, digest) }
 }
 
@@ -82,8 +90,10 @@ pub fn judge(poll: Poll, policy: Policy, block: Int, own: Digest) -> Verdict {
     if other != own and is_agreed(poll, policy, block, other) { result == :outvoted(other) }
   }
 
-  // A block is called sound only if a strong majority holds it, and divided only if none does.
-  claim if result is :sound { has_strong_majority(poll, policy, block, own, own) }
+  claim if result is :sound {
+    has_strong_majority(poll, policy, block, own, own) or is_dissent_random(poll, block, own)
+  }
+
   claim (result is :divided) == is_divided(poll, policy, block, own)
 
   // Whatever the policy, a tie or a minority never overrules the other copies.
@@ -94,15 +104,21 @@ pub fn judge(poll: Poll, policy: Policy, block: Int, own: Digest) -> Verdict {
   if poll.votes.size < policy.quorum { return :too_few }
 
   copies = poll.votes.size + 1
-  if policy.is_strong(holders(poll, block, own).size + 1, copies) { return :sound }
+  own_share = holders(poll, block, own).size + 1
+  if policy.is_strong(own_share, copies) { return :sound }
 
+  var has_rival = false
   for vote in poll.votes {
     candidate = vote.ballot.digests[block]
+    if candidate == own { continue }
+
     backers = holders(poll, block, candidate).size
     if policy.is_strong(backers, copies) {
       return if backers >= policy.quorum { :outvoted(candidate) } else { :too_few }
     }
+
+    if backers > 1 { has_rival = true }
   }
 
-  :divided
+  if own_share * 2 > copies and not has_rival { :sound } else { :divided }
 }

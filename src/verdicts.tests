@@ -10,6 +10,12 @@ test "a peer's damage doesn't put a sound block in doubt" {
   expect verdict_of(each("a a a", "a a x", "a x a a y a a")) == :sound
 }
 
+test "dissent that's scattered is damage, and dissent that's shared may be an edition" {
+  expect verdict_of("a a a a x y") == :sound
+  expect verdict_of("a a a a x x") == :divided
+  expect verdict_of("a x y") == :divided  // Half of the copies isn't most of them.
+}
+
 test "a strong majority outvotes the poller" {
   expect verdict_of(each("b b b", "x b b b b b b", "a b b b b b b")) == :outvoted(digest_of("b"))
 }
@@ -44,6 +50,9 @@ test "matches a tally by hand" (letters: List<Letter>, quorum: SmallQuorum, majo
 
   expected: Verdict = if letters.size < quorum {
     :too_few
+  } else if tally[:a] > letters.count(letter => letter != :a)
+      and tally.all((letter, count) => letter == :a or count == 1) {
+    :sound
   } else if leader.value * 100 / (letters.size + 1) < majority {
     :divided
   } else if leader.key == :a {
