@@ -25,10 +25,10 @@ pub data Dispute {
 
 pub data ClosedDispute { dispute: Dispute, closed_at: Moment }
 
-// An outvoted block, and the peers who hold the bytes that won.
-pub data WantedBlock { block: Int, sources: List<LibraryId> }
+// The outvoted blocks, each with the peers who hold the bytes that won.
+pub type WantedBlocks = Map<Int, List<LibraryId>>
 
-pub data Findings { is_conclusive: Bool, wanted: List<WantedBlock> }
+pub data Findings { is_conclusive: Bool, wanted: WantedBlocks }
 
 pub type Holding {
   pub readonly item: ItemId,
@@ -73,7 +73,7 @@ pub fn Holding.audit(edit self, poll: Poll, policy: Policy, now: Moment) -> Find
       == ((old @disputes).has(block) or is_divided(poll, policy, block, digest_of(@blocks[block])))
   }
 
-  var findings = Findings { is_conclusive: poll.votes.size >= policy.quorum, wanted: [] }
+  var findings = Findings { is_conclusive: poll.votes.size >= policy.quorum, wanted: Map() }
   for block in 0..@blocks.size {
     invariant every done in 0..@blocks.size {
       @disputes.has(done)
@@ -86,8 +86,7 @@ pub fn Holding.audit(edit self, poll: Poll, policy: Policy, now: Moment) -> Find
       :sound => {}
       :too_few => findings.is_conclusive = false
       :outvoted(_) | :divided if @disputes.has(block) => {}
-      :outvoted(winner) =>
-        findings.wanted.push(WantedBlock { block, sources: holders(poll, block, winner) })
+      :outvoted(winner) => findings.wanted[block] = holders(poll, block, winner)
       :divided => @disputes[block] = Dispute {
         raised_at: now,
         block,

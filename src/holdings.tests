@@ -54,7 +54,7 @@ test "a ballot shows decay" {
 test "an audit judges each block by itself" {
   var holding = holding_of("axc")
   findings = holding.audit(poll_of(["abc", "abC", "abC"]), usual_policy, start)
-  expect findings.wanted == [WantedBlock { block: 1, sources: libraries([1, 2, 3]) }]
+  expect findings.wanted == Map.of_pairs([(1, libraries([1, 2, 3]))])
   expect holding.disputes.values()
     == [Dispute { raised_at: start, block: 2, camps: [libraries([0, 1]), libraries([2, 3])] }]
   expect holding.last_audit == start
@@ -64,7 +64,7 @@ test "a poll that leaves any block short of votes isn't an audit" {
   var holding = holding_of("ax")
   poll = each(poll_of(["ab", "ab", "ab"]), poll_of(["ab", "ab", "ab", "ay"]))
   expect holding.audit(poll, Policy { quorum: 4, majority: 60 }, start)
-    == Findings { is_conclusive: false, wanted: [] }
+    == Findings { is_conclusive: false, wanted: Map() }
   expect holding == holding_of("ax")
 }
 

@@ -1,7 +1,7 @@
 // The rules that each library's node follows. A node uses no ports: it's given the time and the
 // messages that arrive, and returns the messages to send.
 import random { Rng }
-import ./holdings { Holding, WantedBlock, is_prefix }
+import ./holdings { Holding, WantedBlocks, is_prefix }
 import ./messages { BlockRequest, Envelope, Message }
 import ./names { Edition, ItemId, LibraryId, PollId, digest_of }
 import ./polls { Poll, Reception, Vote }
@@ -20,7 +20,7 @@ pub data Config {
 // What a library's own curator may decide about an item. No message can carry one.
 pub type Ruling = close_dispute(block: Int) | reverse_repair(index: Int) | recatalog(Edition)
 
-type Phase = voting | fetching(List<WantedBlock>)
+type Phase = voting | fetching(WantedBlocks)
 
 // The poll in progress, which is all that a crash loses.
 type Round { poll: Poll, phase: Phase, ends_at: Moment, send_at: Moment, attempt: Size = 0 }
@@ -196,11 +196,13 @@ fn Node.close_poll(edit self, now: Moment) {
 // It doesn't matter who sent the bytes, since they're only taken if they match the winning digest.
 fn Node.accept_block(edit self, request: BlockRequest, take bytes: List<u8>, now: Moment) {
   edit round = @round else return
-  :fetching(wanted) = round.phase else return
   if request.poll != round.poll.id { return }
 
-  if @holdings[round.poll.item].repair(round.poll, @config.policy, request.block, bytes, now) {
-    round.phase = :fetching(wanted.filter(other => other.block != request.block))
+  if edit round.phase is :fetching(wanted) {
+    edit holding = @holdings[round.poll.item]
+    if holding.repair(round.poll, @config.policy, request.block, bytes, now) {
+      wanted.swap_remove(request.block)
+    }
   }
 }
 
@@ -221,9 +223,9 @@ fn Round.requests(self) -> List<Envelope> {
     :voting => @poll.awaited().map(recipient => {
       Envelope { sender, recipient, message: :invitation(@poll.id, @poll.item) }
     })
-    :fetching(blocks) => blocks.map(wanted => {
-      recipient = wanted.sources[@attempt % wanted.sources.size]
-      request = BlockRequest { poll: @poll.id, item: @poll.item, block: wanted.block }
+    :fetching(wanted) => wanted.map((block, sources) => {
+      recipient = sources[@attempt % sources.size]
+      request = BlockRequest { poll: @poll.id, item: @poll.item, block }
       Envelope { sender, recipient, message: :block_request(request) }
     })
   }
