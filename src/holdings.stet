@@ -184,7 +184,11 @@ pub fn Holding.close_dispute(edit self, block: Int, now: Moment) -> Bool {
   true
 }
 
-pub fn Holding.recatalog(edit self, edition: Edition) { @edition = edition }
+// Earlier audits compared the copy with the wrong edition, so they no longer count.
+pub fn Holding.recatalog(edit self, edition: Edition) {
+  if edition != @edition { @last_audit = none }
+  @edition = edition
+}
 
 // Flips bits as a failing disk does, leaving no record. This is for the simulation.
 pub fn Holding.decay(edit self, block: Int, offset: Int, flipped_bits: u8) {

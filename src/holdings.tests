@@ -118,3 +118,12 @@ test "reversing the repairs, newest first, goes back through every earlier copy"
     expect holding.blocks == blocks
   }
 }
+
+test "an audit doesn't carry over to another edition" {
+  var holding = holding_of("a")
+  _ = holding.audit(poll_of(["a", "a", "a"]), usual_policy, start)
+  holding.recatalog(first_edition)
+  expect holding.last_audit == start
+  holding.recatalog(Edition(2))
+  expect holding.last_audit is none
+}
