@@ -53,6 +53,15 @@ pub type Node {
       @holdings.get(item) is some(after) and is_prefix(before.repairs, after.repairs)
     }
   }
+  // Only a curator closes a dispute or changes the catalog, and nothing changes the policy.
+  claim every pub method except [apply_ruling] {
+    every item, before in old @holdings {
+      @holdings.get(item) is some(after)
+        and after.edition == before.edition
+        and every block, _ in before.disputes { after.disputes.has(block) }
+    }
+  }
+  claim every method { @config == old @config }
   // No message, timer or crash changes a block without the agreement of the open poll.
   claim every pub method except [apply_ruling, decay] {
     every item, before in old @holdings {
@@ -123,8 +132,7 @@ pub fn Node.receive(edit self, sender: LibraryId, take message: Message, now: Mo
   none
 }
 
-// Loses what's only in memory. The poll count has to survive, or an old vote could match a new
-// poll.
+// Loses what's only in memory. The poll count survives, or an old vote could match a new poll.
 pub fn Node.crash(edit self) { @round = none }
 
 // Returns false if there's no such item, dispute or repair. A ruling ends the round about its item,
@@ -206,8 +214,7 @@ fn Node.accept_block(edit self, request: BlockRequest, take bytes: List<u8>, now
   }
 }
 
-// Reaching the quorum doesn't end the voting, since the slower votes may be the ones that divide
-// it.
+// Reaching the quorum doesn't end the voting, since the slower votes may divide the poll.
 fn Round.is_waiting(self) -> Bool {
   match @phase {
     :voting => not @poll.awaited().is_empty()
