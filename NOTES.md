@@ -23,3 +23,29 @@
 5. The bytes that a repair replaces are never lost, and every repair can be reversed.
 6. A divided poll goes to a curator, and no poll changes that block until the curator is done.
 7. An item isn't called audited unless enough libraries compared it.
+
+## Other rules
+- A block is sound if a strong majority holds the poller's bytes. It's also sound if more than half
+  do and no two other copies match each other, since that's their random damage.
+- A poll is an audit of the poller's copy alone, and only if no block was short of votes. It's an
+  audit even if it finds a dispute, or a repair then can't be fetched.
+- An edition held by no more libraries than the quorum is never audited or repaired.
+- The poller's own copy counts against a repair, so `--majority 100` turns every would-be repair
+  into a dispute.
+- A library's first vote in a poll stands. A copy with another number of blocks is another edition.
+- A node runs one poll at a time, and its items take turns. It invites every peer if it has fewer
+  than `--sample`.
+- Voting lasts until all who were invited have answered, or 12 hours. Fetching has 12 hours more.
+  What's unanswered is asked again every 4 hours.
+- A crash loses the poll in progress and the messages that arrive in the outage, which lasts up to
+  three days. All else is taken to be safely on disk after each of a node's steps.
+- A block has at most one open dispute at each library. Closing it hands the block back to the
+  polls, so one that's beyond repair is disputed again.
+- A reversal keeps the bytes that it takes out, and raises a dispute, so that the next poll doesn't
+  repeat the repair.
+- A curator's ruling ends any poll in progress about that item. A recataloged copy counts as never
+  audited.
+- The simulated curators know what was published. They reverse repairs that put in the wrong bytes,
+  correct the catalogs of the running libraries in each dispute, and close it.
+- Days, libraries, items and blocks are numbered from 0. An item has gone without an audit for as
+  long as its most neglected copy has.
