@@ -51,7 +51,8 @@ each version of the block, with the poller's first. Here library 5 had cataloged
 item 15 as the first, so one of its blocks was taken for damage, until the curator reversed that.
 Items 5 and 16 each have an edition that too few libraries hold for it to be audited.
 
-The command exits with 2 for a wrong option, and with 1 if it can't print the report.
+The command exits with 2 for a wrong option, and with 1 if it can't print the report. Only
+memory limits a scenario's size: it takes about 120 MB for each million blocks, over all libraries.
 
 ## How sure it is
 
