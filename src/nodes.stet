@@ -4,7 +4,7 @@ import random { Rng }
 import ./holdings { Holding, WantedBlocks, is_prefix }
 import ./messages { BlockRequest, Envelope, Message }
 import ./names { Edition, ItemId, LibraryId, PollId, digest_of }
-import ./polls { Poll, Reception, Vote }
+import ./polls { Poll, Reception, Vote, is_recorded }
 import ./verdicts { Policy, is_agreed }
 
 const voting_time = 12h
@@ -45,6 +45,16 @@ pub type Node {
       old @round is some(before)
         and before.poll.item == after.poll.item
         and is_prefix(before.poll.votes, after.poll.votes)
+    }
+  }
+  // Votes come only from messages: a poll starts with none, and nothing else changes it.
+  claim every pub method except [receive] {
+    if @round is some(after) {
+      if @poll_count == old @poll_count {
+        old @round is some(before) and after.poll == before.poll
+      } else {
+        after.poll.votes.is_empty() and after.poll.answered.is_empty()
+      }
     }
   }
   // Nothing that happens to a node loses the record of a repair.
@@ -116,6 +126,17 @@ pub fn Node.tick(edit self, now: Moment, edit rng: Rng) -> List<Envelope> {
 
 // Handles one message, and returns the reply if it has one.
 pub fn Node.receive(edit self, sender: LibraryId, take message: Message, now: Moment) -> Message? {
+  // A ballot is recorded just as it came, under its sender's name alone, while the voting is open.
+  // No other message touches the poll, and none starts or ends one.
+  claim (@round is none) == (old @round is none) and @poll_count == old @poll_count
+  claim if old @round is some(before) and @round is some(after) {
+    if before.phase is :voting and message is :vote(ballot) {
+      is_recorded(before.poll, after.poll, Vote { voter: sender, ballot })
+    } else {
+      after.poll == before.poll
+    }
+  }
+
   match take message {
     :invitation(poll, item) => return :vote((try @holdings.get(item)).ballot(poll))
     :vote(ballot) => {

@@ -71,6 +71,15 @@ test "repeating a vote doesn't make a quorum" {
   expect node.vote_counts[:repeated] == 3
 }
 
+test "a ballot counts under its sender's name, and no other" {
+  var node = polling_node("a")
+  voter = each(1..=4)
+  node.hear_votes([voter], "b")
+  expect node.round?.poll.votes
+    == [Vote { voter: LibraryId(voter), ballot: ballot_for("b", poll_number(1)) }]
+  expect recipients(node.tick_at(4h)) == [1, 2, 3, 4].filter(peer => peer != voter)
+}
+
 test "votes for a poll that timed out or crashed don't count in the next" {
   var node = polling_node("a")
   node.hear_votes([1, 2], "b")

@@ -32,6 +32,37 @@ pub type Poll {
     vote.voter != @id.poller and @invited.has(vote.voter) and @answered.has(vote.voter)
   }
 
+// The vote is the first answer to this very poll from a peer that it invited.
+spec fn is_first_answer(poll: Poll, vote: Vote) -> Bool {
+  vote.ballot.poll == poll.id
+    and vote.ballot.item == poll.item
+    and vote.voter != poll.id.poller
+    and poll.invited.has(vote.voter)
+    and not poll.answered.has(vote.voter)
+}
+
+spec fn should_count(poll: Poll, vote: Vote) -> Bool {
+  is_first_answer(poll, vote)
+    and vote.ballot.edition == poll.edition
+    and vote.ballot.digests.size == poll.block_count
+}
+
+// All that one vote may do to a poll: it uses up its own library's turn, and counts at most once.
+pub spec fn is_recorded(before: Poll, after: Poll, vote: Vote) -> Bool {
+  after.votes == (if should_count(before, vote) { before.votes + [vote] } else { before.votes })
+    and after.answered
+      == (if is_first_answer(before, vote) {
+        before.answered + [vote.voter]
+      } else {
+        before.answered
+      })
+    and after.id == before.id
+    and after.item == before.item
+    and after.edition == before.edition
+    and after.block_count == before.block_count
+    and after.invited == before.invited
+}
+
 pub fn Poll.new(
   id: PollId,
   item: ItemId,
@@ -44,15 +75,8 @@ pub fn Poll.new(
 
 // A library's first answer stands, even if a later one differs.
 pub fn Poll.record(edit self, take vote: Vote) -> Reception {
-  claim @votes == if result is :counted { old @votes + [vote] } else { old @votes }
-  claim (result is :counted)
-    == (vote.ballot.poll == @id
-      and vote.ballot.item == @item
-      and vote.ballot.edition == @edition
-      and vote.ballot.digests.size == @block_count
-      and vote.voter != @id.poller
-      and @invited.has(vote.voter)
-      and not (old @answered).has(vote.voter))
+  claim is_recorded(old self, self, vote)
+  claim (result is :counted) == should_count(old self, vote)
 
   if vote.ballot.poll != @id or vote.ballot.item != @item { return :stale }
   if vote.voter == @id.poller or not @invited.has(vote.voter) { return :uninvited }
