@@ -1,7 +1,7 @@
 // A library's copy of one item, and its history. Only this module changes a block.
 import ./names { Edition, ItemId, LibraryId, PollId, digest_of }
 import ./polls { Ballot, Poll }
-import ./verdicts { Policy, camps, holders, is_agreed, is_divided, judge }
+import ./verdicts { Policy, camps, holders, is_agreed, is_divided, is_short_of_votes, judge }
 
 pub data Repair {
   at: Moment,
@@ -43,12 +43,16 @@ pub type Holding {
   claim every repair in @repairs { 0 <= repair.block < @blocks.size }
   // A repair, and the bytes that it replaced, stay on record for good.
   claim every method { is_prefix(old @repairs, @repairs) }
+  // Only an audit makes a copy count as audited, and only recataloging takes that away.
+  claim every method except [audit, recatalog] { @last_audit == old @last_audit }
 
 pub spec fn is_prefix<T: Exact + Equal>(start: [T], whole: [T]) -> Bool {
   start.size <= whole.size and whole[..start.size] == start
 }
 
 pub fn Holding.new(item: ItemId, edition: Edition, take blocks: List<List<u8>>) -> Holding {
+  claim result.last_audit is none
+
   Holding { item, edition, blocks }
 }
 
@@ -61,13 +65,23 @@ fn Holding.is_subject_of(self, poll: Poll) -> Bool {
   poll.item == @item and poll.edition == @edition and poll.block_count == @blocks.size
 }
 
+// Enough libraries compared this very copy, and none of its blocks was short of votes.
+pub spec fn is_audit_of(holding: Holding, poll: Poll, policy: Policy) -> Bool {
+  poll.item == holding.item
+    and poll.edition == holding.edition
+    and poll.votes.size >= policy.quorum
+    and every block in 0..holding.blocks.size {
+      not is_short_of_votes(poll, policy, block, digest_of(holding.blocks[block]))
+    }
+}
+
 // Acts on a finished poll: raises a dispute for each divided block, and lists the outvoted ones.
 pub fn Holding.audit(edit self, poll: Poll, policy: Policy, now: Moment) -> Findings {
   require @is_subject_of(poll)
 
   claim @blocks == old @blocks
   claim @last_audit == if result.is_conclusive { some(now) } else { old @last_audit }
-  claim if result.is_conclusive { poll.votes.size >= policy.quorum }
+  claim result.is_conclusive == is_audit_of(self, poll, policy)
   claim every block in 0..@blocks.size {
     @disputes.has(block)
       == ((old @disputes).has(block) or is_divided(poll, policy, block, digest_of(@blocks[block])))
@@ -80,6 +94,11 @@ pub fn Holding.audit(edit self, poll: Poll, policy: Policy, now: Moment) -> Find
         == ((old @disputes).has(done)
           or (done < block and is_divided(poll, policy, done, digest_of(@blocks[done]))))
     }
+
+    invariant findings.is_conclusive
+      == (poll.votes.size >= policy.quorum and every done in 0..block {
+        not is_short_of_votes(poll, policy, done, digest_of(@blocks[done]))
+      })
 
     own = digest_of(@blocks[block])
     match judge(poll, policy, block, own) {
@@ -186,6 +205,9 @@ pub fn Holding.close_dispute(edit self, block: Int, now: Moment) -> Bool {
 
 // Earlier audits compared the copy with the wrong edition, so they no longer count.
 pub fn Holding.recatalog(edit self, edition: Edition) {
+  claim @edition == edition
+  claim @last_audit == if edition == old @edition { old @last_audit } else { none }
+
   if edition != @edition { @last_audit = none }
   @edition = edition
 }

@@ -127,3 +127,12 @@ test "an audit doesn't carry over to another edition" {
   holding.recatalog(Edition(2))
   expect holding.last_audit is none
 }
+
+test "closing a dispute, repairing and reversing aren't audits" {
+  var holding = holding_of("ax")
+  _ = holding.audit(poll_of(["ab", "Ab", "Ab"]), usual_policy, start)
+  expect holding.close_dispute(0, start + 1h)
+  expect holding.repair(poll_of(["ab", "ab", "ab"]), usual_policy, 1, ['b'], start + 2h)
+  expect holding.reverse_repair(0, start + 3h)
+  expect holding.last_audit == start
+}

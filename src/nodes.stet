@@ -1,7 +1,7 @@
 // The rules that each library's node follows. A node uses no ports: it's given the time and the
 // messages that arrive, and returns the messages to send.
 import random { Rng }
-import ./holdings { Holding, WantedBlocks, is_prefix }
+import ./holdings { Holding, WantedBlocks, is_audit_of, is_prefix }
 import ./messages { BlockRequest, Envelope, Message }
 import ./names { Edition, ItemId, LibraryId, PollId, digest_of }
 import ./polls { Poll, Reception, Vote, is_recorded }
@@ -77,6 +77,15 @@ pub type Node {
     every item, before in old @holdings {
       @holdings.get(item) is some(after)
         and changes_are_agreed(before, after, old @round, @config.policy)
+    }
+  }
+  // Whatever happens, a copy is only newly called audited if the open poll had enough votes on it.
+  claim every pub method {
+    every item, before in old @holdings {
+      @holdings.get(item) is some(after)
+        and (after.last_audit == before.last_audit
+          or after.last_audit is none
+          or (old @round is some(round) and is_audit_of(before, round.poll, @config.policy)))
     }
   }
 

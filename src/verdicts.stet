@@ -53,6 +53,15 @@ pub spec fn is_divided(poll: Poll, policy: Policy, block: Int, own: Digest) -> B
     and every digest: Digest { not has_strong_majority(poll, policy, block, own, digest) }
 }
 
+// Too few peers voted, or other bytes have a strong majority but not a quorum.
+pub spec fn is_short_of_votes(poll: Poll, policy: Policy, block: Int, own: Digest) -> Bool {
+  poll.votes.size < policy.quorum or any other: Digest {
+    other != own
+      and has_strong_majority(poll, policy, block, own, other)
+      and support(poll, block, other) < policy.quorum
+  }
+}
+
 // The peers who voted that the block has this digest.
 pub fn holders(poll: Poll, block: Int, digest: Digest) -> List<LibraryId> {
   claim result.size == support(poll, block, digest)
@@ -83,7 +92,7 @@ pub fn judge(poll: Poll, policy: Policy, block: Int, own: Digest) -> Verdict {
   require 0 <= block < poll.block_count
 
   claim if result is :outvoted(winner) { winner != own and is_agreed(poll, policy, block, winner) }
-  claim if poll.votes.size < policy.quorum { result is :too_few }
+  claim (result is :too_few) == is_short_of_votes(poll, policy, block, own)
 
   // Agreement always wins, so the order in which the votes arrived can't matter.
   claim every other: Digest {
