@@ -45,6 +45,13 @@ pub type Holding {
   claim every method { is_prefix(old @repairs, @repairs) }
   // Only an audit makes a copy count as audited, and only recataloging takes that away.
   claim every method except [audit, recatalog] { @last_audit == old @last_audit }
+  // A curator names a dispute by its block.
+  claim every block, dispute in @disputes { dispute.block == block }
+  // A dispute stays open, just as it was raised, until it's closed by name.
+  claim every method except [close_dispute] {
+    @closed_disputes == old @closed_disputes
+      and every block, dispute in old @disputes { @disputes.get(block) == dispute }
+  }
 
 pub spec fn is_prefix<T: Exact + Equal>(start: [T], whole: [T]) -> Bool {
   start.size <= whole.size and whole[..start.size] == start
@@ -198,6 +205,18 @@ pub fn Holding.reverse_repair(edit self, index: Int, now: Moment) -> Bool {
 
 // Hands a block back to the polls. Returns false if it wasn't in dispute.
 pub fn Holding.close_dispute(edit self, block: Int, now: Moment) -> Bool {
+  claim result == (old @disputes).has(block) and not @disputes.has(block)
+  claim every other: Int {
+    other == block or @disputes.get(other) == (old @disputes).get(other)
+  }
+
+  claim @closed_disputes
+    == if (old @disputes).get(block) is some(dispute) {
+      old @closed_disputes + [ClosedDispute { dispute, closed_at: now }]
+    } else {
+      old @closed_disputes
+    }
+
   dispute = @disputes.swap_remove(block) else return false
   @closed_disputes.push(ClosedDispute { dispute, closed_at: now })
   true

@@ -136,3 +136,18 @@ test "closing a dispute, repairing and reversing aren't audits" {
   expect holding.reverse_repair(0, start + 3h)
   expect holding.last_audit == start
 }
+
+test "closing one dispute leaves the others waiting for their own rulings" {
+  var holding = holding_of("abc")
+  _ = holding.audit(poll_of(["abc", "ABC", "ABC"]), usual_policy, start)
+  raised = holding.disputes
+  block = each(0..3)
+  expect holding.close_dispute(block, start + 1h)
+  expect holding.closed_disputes
+    == [ClosedDispute { dispute: raised[block], closed_at: start + 1h }]
+
+  for other in [0, 1, 2].filter(other => other != block) {
+    expect holding.disputes.get(other) == raised[other]
+    expect not holding.offer(poll_of(["xxx", "xxx", "xxx"]), other, "x")
+  }
+}

@@ -172,6 +172,13 @@ pub fn Node.apply_ruling(edit self, item: ItemId, ruling: Ruling, now: Moment) -
     every held, before in old @holdings { @holdings.get(held)?.blocks == before.blocks }
   }
 
+  // A ruling closes the one dispute that it names, and no other, of this item or any other.
+  claim every held, before in old @holdings {
+    @holdings.get(held) is some(after) and every block, _ in before.disputes {
+      after.disputes.has(block) == not (held == item and ruling == :close_dispute(block))
+    }
+  }
+
   edit holding = @holdings.get(item) else return false
   match ruling {
     :close_dispute(block) => if not holding.close_dispute(block, now) { return false }
