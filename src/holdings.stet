@@ -82,17 +82,31 @@ pub spec fn is_audit_of(holding: Holding, poll: Poll, policy: Policy) -> Bool {
     }
 }
 
+// What a finished poll does to a copy: it's an audit if it had the votes, and its divided blocks,
+// and no others, go to the curator.
+pub spec fn is_acted_on(
+  before: Holding,
+  after: Holding,
+  poll: Poll,
+  policy: Policy,
+  now: Moment,
+) -> Bool {
+  after.last_audit
+      == (if is_audit_of(before, poll, policy) { some(now) } else { before.last_audit })
+    and every block in 0..before.blocks.size {
+      own = digest_of(before.blocks[block])
+      after.disputes.has(block)
+        == (before.disputes.has(block) or is_divided(poll, policy, block, own))
+    }
+}
+
 // Acts on a finished poll: raises a dispute for each divided block, and lists the outvoted ones.
 pub fn Holding.audit(edit self, poll: Poll, policy: Policy, now: Moment) -> Findings {
   require @is_subject_of(poll)
 
   claim @blocks == old @blocks
-  claim @last_audit == if result.is_conclusive { some(now) } else { old @last_audit }
   claim result.is_conclusive == is_audit_of(self, poll, policy)
-  claim every block in 0..@blocks.size {
-    @disputes.has(block)
-      == ((old @disputes).has(block) or is_divided(poll, policy, block, digest_of(@blocks[block])))
-  }
+  claim is_acted_on(old self, self, poll, policy, now)
 
   var findings = Findings { is_conclusive: poll.votes.size >= policy.quorum, wanted: Map() }
   for block in 0..@blocks.size {

@@ -1,7 +1,7 @@
 // The rules that each library's node follows. A node uses no ports: it's given the time and the
 // messages that arrive, and returns the messages to send.
 import random { Rng }
-import ./holdings { Holding, WantedBlocks, is_audit_of, is_prefix }
+import ./holdings { Holding, WantedBlocks, is_acted_on, is_audit_of, is_prefix }
 import ./messages { BlockRequest, Envelope, Message }
 import ./names { Edition, ItemId, LibraryId, PollId, digest_of }
 import ./polls { Poll, Reception, Vote, is_recorded }
@@ -36,6 +36,13 @@ pub type Node {
   next_poll_at: Moment,
   round: Round? = none,
 }
+  claim every item, holding in @holdings { holding.item == item }
+  // The open poll is about a copy that the node holds, as it's cataloged now.
+  claim if @round is some(round) {
+    @holdings.get(round.poll.item) is some(holding)
+      and holding.edition == round.poll.edition
+      and holding.blocks.size == round.poll.block_count
+  }
   // Only the newest poll is ever open.
   claim if @round is some(round) { round.poll.id == PollId { poller: @id, number: @poll_count } }
   // A poll's number is never used again: unless the count rises, the open poll is the same one.
@@ -55,6 +62,14 @@ pub type Node {
       } else {
         after.poll.votes.is_empty() and after.poll.answered.is_empty()
       }
+    }
+  }
+  // A message can't cut the voting short, or draw it out.
+  claim every pub method except [tick, crash, apply_ruling] {
+    if old @round is some(before) {
+      @round is some(after)
+        and (after.phase is :voting) == (before.phase is :voting)
+        and after.ends_at == before.ends_at
     }
   }
   // Nothing that happens to a node loses the record of a repair.
@@ -106,6 +121,12 @@ spec fn changes_are_agreed(before: Holding, after: Holding, round: Round?, polic
   }
 }
 
+// The round's votes are ready to be judged: all who were invited have answered, or time is up.
+spec fn is_voting_over(round: Round, now: Moment) -> Bool {
+  round.phase is :voting
+    and (now >= round.ends_at or every peer in round.poll.invited { round.poll.answered.has(peer) })
+}
+
 pub fn Node.new(
   id: LibraryId,
   config: Config,
@@ -121,6 +142,22 @@ pub fn Node.new(
 
 // Does whatever has come due.
 pub fn Node.tick(edit self, now: Moment, edit rng: Rng) -> List<Envelope> {
+  // Each poll whose voting is over is acted on, and no copy is touched otherwise.
+  claim every item, before in old @holdings {
+    @holdings.get(item) is some(after)
+      and if old @round is some(round) and round.poll.item == item and is_voting_over(round, now) {
+        is_acted_on(before, after, round.poll, @config.policy, now)
+      } else {
+        identical(after, before)
+      }
+  }
+
+  // The voting stays open until it's over, and doesn't open again.
+  claim if old @round is some(before) {
+    (@round is some(after) and after.poll.id == before.poll.id and after.phase is :voting)
+      == (before.phase is :voting and not is_voting_over(before, now))
+  }
+
   @end_phase_if_due(now)
   if @round is none and now >= @next_poll_at { @start_poll(now, edit rng) }
 
@@ -177,6 +214,13 @@ pub fn Node.apply_ruling(edit self, item: ItemId, ruling: Ruling, now: Moment) -
     @holdings.get(held) is some(after) and every block, _ in before.disputes {
       after.disputes.has(block) == not (held == item and ruling == :close_dispute(block))
     }
+  }
+
+  // A ruling ends the poll about its own item, and leaves any other to finish.
+  claim if result and (old @round)?.poll.item == item {
+    @round is none
+  } else {
+    identical(@round, old @round)
   }
 
   edit holding = @holdings.get(item) else return false

@@ -208,3 +208,13 @@ test "a ruling about nothing changes nothing" {
   )
   expect node == outvoted_node()
 }
+
+test "a ruling about one item doesn't lose a divided poll about another" {
+  var node = node_holding([holding_of("a"), holding_of("b", ItemId(2))])
+  node.tick_at(0h)
+  node.hear_votes([1, 2], "a")
+  node.hear_votes([3, 4], "b")
+  expect node.apply_ruling(ItemId(2), :recatalog(Edition(2)), start)
+  node.tick_at(1h)
+  expect node.holdings[journal].disputes.has(0)
+}
