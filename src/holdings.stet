@@ -43,6 +43,9 @@ pub type Holding {
   claim every repair in @repairs { 0 <= repair.block < @blocks.size }
   // A repair, and the bytes that it replaced, stay on record for good.
   claim every method { is_prefix(old @repairs, @repairs) }
+  // Nothing else uses up a repair's reversal, even before the repair is made.
+  claim every index, _ in @reversals { 0 <= index < @repairs.size }
+  claim every method except [reverse_repair] { @reversals == old @reversals }
   // Only an audit makes a copy count as audited, and only recataloging takes that away.
   claim every method except [audit, recatalog] { @last_audit == old @last_audit }
   // A curator names a dispute by its block.
@@ -167,6 +170,7 @@ pub fn Holding.repair(
       and @repairs.last() is some(repair)
       and repair.block == block
       and repair.replaced == (old @blocks)[block]
+      and repair.installed == bytes
   }
 
   if not @is_subject_of(poll) or not 0 <= block < @blocks.size { return false }
@@ -189,20 +193,31 @@ pub fn Holding.repair(
   true
 }
 
+pub spec fn is_reversible(holding: Holding, index: Int) -> Bool {
+  0 <= index < holding.repairs.size and not holding.reversals.has(index)
+}
+
+// The repair's block has its old bytes back and is in dispute, and the bytes taken out are kept.
+// The other blocks, and the other repairs' reversals, are as they were.
+pub spec fn is_reversed(before: Holding, after: Holding, index: Int, now: Moment) -> Bool {
+  before.repairs.get(index) is some(repair)
+    and after.disputes.has(repair.block)
+    and after.reversals.get(index) == Reversal { at: now, displaced: before.blocks[repair.block] }
+    and every other: Int {
+      other == index or after.reversals.get(other) == before.reversals.get(other)
+    }
+    and after.blocks.size == before.blocks.size
+    and every block in 0..before.blocks.size {
+      after.blocks[block]
+        == if block == repair.block { repair.replaced } else { before.blocks[block] }
+    }
+}
+
 // Puts back what a repair replaced. Returns false if there's no such repair, or it's already
 // reversed. The block goes into dispute, or the next poll would only repeat the repair.
 pub fn Holding.reverse_repair(edit self, index: Int, now: Moment) -> Bool {
-  claim result == (0 <= index < @repairs.size and not (old @reversals).has(index))
-  claim if not result { self == old self }
-  claim @blocks.size == (old @blocks).size
-  claim if result {
-    repair = @repairs[index]
-    @disputes.has(repair.block)
-      and @reversals.get(index) == Reversal { at: now, displaced: (old @blocks)[repair.block] }
-      and every block in 0..@blocks.size {
-        @blocks[block] == if block == repair.block { repair.replaced } else { (old @blocks)[block] }
-      }
-  }
+  claim result == is_reversible(old self, index)
+  claim if result { is_reversed(old self, self, index, now) } else { self == old self }
 
   repair = @repairs.get(index) else return false
   if @reversals.has(index) { return false }

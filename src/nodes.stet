@@ -1,7 +1,9 @@
 // The rules that each library's node follows. A node uses no ports: it's given the time and the
 // messages that arrive, and returns the messages to send.
 import random { Rng }
-import ./holdings { Holding, WantedBlocks, is_acted_on, is_audit_of, is_prefix }
+import ./holdings {
+  Holding, WantedBlocks, is_acted_on, is_audit_of, is_prefix, is_reversed, is_reversible,
+}
 import ./messages { BlockRequest, Envelope, Message }
 import ./names { Edition, ItemId, LibraryId, PollId, digest_of }
 import ./polls { Poll, Reception, Vote, is_recorded }
@@ -78,14 +80,16 @@ pub type Node {
       @holdings.get(item) is some(after) and is_prefix(before.repairs, after.repairs)
     }
   }
-  // Only a curator closes a dispute or changes the catalog, and nothing changes the policy.
+  // Only a curator closes a dispute, reverses a repair or changes the catalog.
   claim every pub method except [apply_ruling] {
     every item, before in old @holdings {
       @holdings.get(item) is some(after)
         and after.edition == before.edition
+        and after.reversals == before.reversals
         and every block, _ in before.disputes { after.disputes.has(block) }
     }
   }
+  // Nothing changes the policy.
   claim every method { @config == old @config }
   // No message, timer or crash changes a block without the agreement of the open poll.
   claim every pub method except [apply_ruling, decay] {
@@ -202,11 +206,37 @@ pub fn Node.receive(edit self, sender: LibraryId, take message: Message, now: Mo
 // Loses what's only in memory. The poll count survives, or an old vote could match a new poll.
 pub fn Node.crash(edit self) { @round = none }
 
+spec fn can_carry_out(ruling: Ruling, holding: Holding) -> Bool {
+  match ruling {
+    :close_dispute(block) => holding.disputes.has(block)
+    :reverse_repair(index) => is_reversible(holding, index)
+    :recatalog(_) => true
+  }
+}
+
+spec fn is_carried_out(ruling: Ruling, before: Holding, after: Holding, now: Moment) -> Bool {
+  edition = if ruling is :recatalog(corrected) { corrected } else { before.edition }
+  after.edition == edition
+    and after.last_audit == (if edition == before.edition { before.last_audit } else { none })
+    and if ruling is :reverse_repair(index) {
+      is_reversed(before, after, index, now)
+    } else {
+      after.blocks == before.blocks and after.reversals == before.reversals
+    }
+}
+
 // Returns false if there's no such item, dispute or repair. A ruling ends the round about its item,
 // so that votes from before it can't undo it.
 pub fn Node.apply_ruling(edit self, item: ItemId, ruling: Ruling, now: Moment) -> ignorable Bool {
-  claim if ruling is not :reverse_repair(_) {
-    every held, before in old @holdings { @holdings.get(held)?.blocks == before.blocks }
+  // A ruling is carried out whenever it can be, and touches no other item.
+  claim result == ((old @holdings).get(item) is some(holding) and can_carry_out(ruling, holding))
+  claim every held, before in old @holdings {
+    @holdings.get(held) is some(after)
+      and if result and held == item {
+        is_carried_out(ruling, before, after, now)
+      } else {
+        after == before
+      }
   }
 
   // A ruling closes the one dispute that it names, and no other, of this item or any other.
@@ -236,6 +266,15 @@ pub fn Node.apply_ruling(edit self, item: ItemId, ruling: Ruling, now: Moment) -
 
 // Damages the node's disk, without the node knowing. This is for the simulation.
 pub fn Node.decay(edit self, item: ItemId, block: Int, offset: Int, flipped_bits: u8) {
+  // Decay is let off the rule about agreement for this one block alone.
+  claim every held, before in old @holdings {
+    @holdings.get(held) is some(after)
+      and after.blocks.size == before.blocks.size
+      and every other in 0..before.blocks.size {
+        (held == item and other == block) or after.blocks[other] == before.blocks[other]
+      }
+  }
+
   @holdings[item].decay(block, offset, flipped_bits)
 }
 

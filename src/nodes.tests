@@ -218,3 +218,17 @@ test "a ruling about one item doesn't lose a divided poll about another" {
   node.tick_at(1h)
   expect node.holdings[journal].disputes.has(0)
 }
+
+test "a curator can reverse either of two repairs, and then the other" {
+  var node = polling_node("xy")
+  node.hear_votes([1, 2, 3, 4], "ab")
+  node.tick_at(1h)
+  node.hear_block(request_for(0), "a")
+  node.hear_block(request_for(1), "b")
+
+  (first, halfway) = each((0, "xb"), (1, "ay"))
+  expect node.apply_ruling(journal, :reverse_repair(first), start)
+  expect node.holds(halfway)
+  expect node.apply_ruling(journal, :reverse_repair(1 - first), start)
+  expect node.holds("xy")
+}
