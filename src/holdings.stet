@@ -66,6 +66,16 @@ pub fn Holding.new(item: ItemId, edition: Edition, take blocks: List<List<u8>>) 
   Holding { item, edition, blocks }
 }
 
+// The ballot says which item and edition the copy is, and what each of its blocks holds now.
+pub spec fn describes(ballot: Ballot, holding: Holding) -> Bool {
+  ballot.item == holding.item
+    and ballot.edition == holding.edition
+    and ballot.digests.size == holding.blocks.size
+    and every block in 0..holding.blocks.size {
+      ballot.digests[block] == digest_of(holding.blocks[block])
+    }
+}
+
 // Reads every block afresh. A stored digest would hide the very damage that polls look for.
 pub fn Holding.ballot(self, poll: PollId) -> Ballot {
   Ballot { poll, item: @item, edition: @edition, digests: @blocks.map(bytes => digest_of(bytes)) }

@@ -2,7 +2,7 @@
 // messages that arrive, and returns the messages to send.
 import random { Rng }
 import ./holdings {
-  Holding, WantedBlocks, is_acted_on, is_audit_of, is_prefix, is_reversed, is_reversible,
+  Holding, WantedBlocks, describes, is_acted_on, is_audit_of, is_prefix, is_reversed, is_reversible,
 }
 import ./messages { BlockRequest, Envelope, Message }
 import ./names { Edition, ItemId, LibraryId, PollId, digest_of }
@@ -131,6 +131,14 @@ spec fn is_voting_over(round: Round, now: Moment) -> Bool {
     and (now >= round.ends_at or every peer in round.poll.invited { round.poll.answered.has(peer) })
 }
 
+spec fn is_request_of(poll: Poll, message: Message) -> Bool {
+  match message {
+    :invitation(id, item) => id == poll.id and item == poll.item
+    :block_request(request) => request.poll == poll.id and request.item == poll.item
+    :vote(_) | :block_reply(_, _) => false
+  }
+}
+
 pub fn Node.new(
   id: LibraryId,
   config: Config,
@@ -162,6 +170,11 @@ pub fn Node.tick(edit self, now: Moment, edit rng: Rng) -> List<Envelope> {
       == (before.phase is :voting and not is_voting_over(before, now))
   }
 
+  // The node only asks in its own name, and about its open poll.
+  claim every envelope in result {
+    envelope.sender == @id and @round is some(round) and is_request_of(round.poll, envelope.message)
+  }
+
   @end_phase_if_due(now)
   if @round is none and now >= @next_poll_at { @start_poll(now, edit rng) }
 
@@ -172,6 +185,23 @@ pub fn Node.tick(edit self, now: Moment, edit rng: Rng) -> List<Envelope> {
   round.attempt += 1
   round.send_at = now + resend_interval
   requests
+}
+
+// A node answers whatever it's asked about what it holds, from its own copy, and says nothing else.
+// A vote names the poll that asked for it, so that it can't count in a later one.
+spec fn is_truthful_reply(
+  reply: Message?,
+  message: Message,
+  holdings: Map<ItemId, Holding>,
+) -> Bool {
+  match message {
+    :invitation(poll, item) if holdings.get(item) is some(holding) =>
+      reply is some(:vote(ballot)) and ballot.poll == poll and describes(ballot, holding)
+    :block_request(request)
+      if holdings.get(request.item)?.blocks.get(request.block) is some(held) =>
+        reply is some(:block_reply(answered, bytes)) and answered == request and bytes == held
+    else => reply is none
+  }
 }
 
 // Handles one message, and returns the reply if it has one.
@@ -186,6 +216,8 @@ pub fn Node.receive(edit self, sender: LibraryId, take message: Message, now: Mo
       after.poll == before.poll
     }
   }
+
+  claim is_truthful_reply(result, message, old @holdings)
 
   match take message {
     :invitation(poll, item) => return :vote((try @holdings.get(item)).ballot(poll))
