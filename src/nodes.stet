@@ -45,6 +45,11 @@ pub type Node {
       and holding.edition == round.poll.edition
       and holding.blocks.size == round.poll.block_count
   }
+  // A poll invites as many peers as it's meant to.
+  claim if @round is some(round) {
+    round.poll.invited.size == min(@config.sample_size, @peers.size)
+      and every peer in round.poll.invited { @peers.has(peer) }
+  }
   // Only the newest poll is ever open.
   claim if @round is some(round) { round.poll.id == PollId { poller: @id, number: @poll_count } }
   // A poll's number is never used again: unless the count rises, the open poll is the same one.
@@ -89,8 +94,10 @@ pub type Node {
         and every block, _ in before.disputes { after.disputes.has(block) }
     }
   }
-  // Nothing changes the policy.
-  claim every method { @config == old @config }
+  // Nothing changes the policy, or who the node and its peers are.
+  claim every method {
+    @config == old @config and @id == old @id and @peers == old @peers
+  }
   // No message, timer or crash changes a block without the agreement of the open poll.
   claim every pub method except [apply_ruling, decay] {
     every item, before in old @holdings {
@@ -146,6 +153,10 @@ pub fn Node.new(
   take collection: List<Holding>,
   first_poll_at: Moment,
 ) -> Node {
+  claim every library: LibraryId {
+    result.peers.has(library) == (library != id and libraries.has(library))
+  }
+
   var by_item = Map<ItemId, Holding>()
   for holding in take collection { by_item.put(holding.item, holding) }
   peers = libraries.filter(library => library != id)
@@ -168,6 +179,14 @@ pub fn Node.tick(edit self, now: Moment, edit rng: Rng) -> List<Envelope> {
   claim if old @round is some(before) {
     (@round is some(after) and after.poll.id == before.poll.id and after.phase is :voting)
       == (before.phase is :voting and not is_voting_over(before, now))
+  }
+
+  // Each new poll invites a fresh sample, drawn from all of the peers.
+  claim if @poll_count != old @poll_count {
+    @round is some(round)
+      and any Rng.sample<LibraryId>(_, pool) returned drawn {
+        pool == @peers and round.poll.invited == drawn
+      }
   }
 
   // The node only asks in its own name, and about its open poll.

@@ -100,6 +100,31 @@ test "items take turns, even if nobody answers" {
   }
 }
 
+test "every set of peers is invited about equally often, for each item" {
+  collection: List<Holding> = [holding_of("a"), holding_of("b", ItemId(2))]
+  var node = Node(
+    poller,
+    Config { ..config, sample_size: 3 },
+    libraries([1, 2, 0, 3, 4, 5]),
+    collection,
+    start,
+  )
+  var rng = random.new(each(1..=3)), polls = Map<(ItemId, List<Int>), Int>()
+  for day in 0..2000 {
+    invitations = node.tick(start + 24h * day, edit rng)
+    :invitation(_, item) = invitations[0].message else panic("a poll begins with its invitations")
+    polls.increment((item, recipients(invitations).sorted()))
+  }
+
+  // There are 10 ways to choose 3 of 5 peers, so each is due 100 times for each item, give or
+  // take 10.
+  expect polls.size == 20
+  for (_, invited), count in polls {
+    expect Set.of(invited).size == 3 and not invited.has(0)
+    expect 60 <= count <= 140
+  }
+}
+
 test "a node that holds nothing doesn't poll" {
   var node = node_holding([])
   expect node.tick_at(0h).is_empty()

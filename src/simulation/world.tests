@@ -40,6 +40,14 @@ test "libraries rebuild an item even though none of them has a whole copy" {
   expect world.total(holding => holding.repairs.size) == 9
 }
 
+test "in time, each library's repairs are backed by all of its peers, though a poll asks few" {
+  world = run(Scenario { ..calm, days: 200, sample: 3, blocks: 20, decay: 0.01 })
+  for library in world.libraries {
+    backers = library.node.holdings[ItemId(0)].repairs.flat_map(repair => repair.backers)
+    expect Set.of(backers).size == 8
+  }
+}
+
 test "too few libraries audit nothing, however often their votes are repeated" {
   world = run(Scenario { ..stormy, libraries: each(1, 2, 3), items: 1, repeat: 1.0, decay: 0.1 })
   expect world.damaged_block_count() > 0
