@@ -13,6 +13,11 @@ data Options {
 Options is cli.Cli
 
 fn main() -> u8 {
+  // The scenario that's run is the one that the user asked for.
+  claim before world.run(scenario) {
+    any cli.read<Options> returned given { identical(given.scenario, scenario) }
+  }
+
   options = cli.read<Options>("audit") catch e { return cli.report(e) }
   text = report.report(world.run(options.scenario), options.rows)
   io.write_stdout(text) catch e { return io.report(1, "audit: the report was lost: {e}") }

@@ -29,11 +29,11 @@ type Round { poll: Poll, phase: Phase, ends_at: Moment, send_at: Moment, attempt
 
 pub type Node {
   pub readonly id: LibraryId,
+  pub readonly config: Config,
   pub readonly holdings: Map<ItemId, Holding>,
   pub readonly poll_count: Size = 0,
   pub readonly audit_count: Size = 0,
   pub readonly vote_counts: Map<Reception, Int> = Map(),
-  config: Config,
   peers: List<LibraryId>,
   next_poll_at: Moment,
   round: Round? = none,

@@ -17,8 +17,22 @@ pub data Library {
 // An item, and the chance that a library collected its second edition.
 type Title { item: ItemId, second_edition_share: F64 }
 
-// A library's id is its position in the result.
+// There are as many libraries as the scenario asks for, each one's id is its position, and each
+// one's node follows the scenario's settings.
+pub spec fn are_set_up_for(libraries: [Library], scenario: Scenario) -> Bool {
+  libraries.size == scenario.libraries and every position in 0..libraries.size {
+    node = libraries[position].node
+    Int(node.id) == position
+      and node.config.policy.quorum == scenario.quorum
+      and node.config.policy.majority == scenario.majority
+      and node.config.sample_size == scenario.sample
+      and node.config.poll_interval == 24h * scenario.poll_days
+  }
+}
+
 pub fn found_libraries(scenario: Scenario, start: Moment, edit rng: Rng) -> List<Library> {
+  claim are_set_up_for(result, scenario)
+
   config = Config {
     policy: Policy { quorum: scenario.quorum, majority: scenario.majority },
     sample_size: scenario.sample,

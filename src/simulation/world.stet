@@ -4,7 +4,7 @@ import /src/holdings { Holding }
 import /src/messages { Envelope }
 import /src/names { ItemId }
 import ./curator
-import ./library { Library, found_libraries }
+import ./library { Library, are_set_up_for, found_libraries }
 import ./network { Faults, Network }
 import ./scenario { Scenario }
 
@@ -20,10 +20,14 @@ pub type World {
   pub readonly crash_count: Size = 0,
   rng: Rng,
 }
+  claim are_set_up_for(@libraries, @scenario)
+  claim every method { identical(@scenario, old @scenario) }
 
 pub fn whole_days(duration: Duration) -> Int { duration / 24h }
 
 pub fn run(scenario: Scenario) -> World {
+  claim identical(result.scenario, scenario)
+
   var world = World(scenario)
   for _ in 0..scenario.days { world.run_day() }
   world

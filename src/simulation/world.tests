@@ -103,3 +103,22 @@ test "a lone miscataloged edition is taken for damage, and its curator gets it b
   expect world.total(holding => holding.repairs.size) == 1
   expect world.total(holding => holding.reversals.size) == 1
 }
+
+test "the scenario's quorum decides whether a block is repaired" {
+  (quorum, repairs) = each((2, 1), (5, 1), (6, 0))
+  var world = World(Scenario { ..calm, libraries: 6, quorum })
+  world.libraries[0].node.decay(ItemId(0), 0, 0, 1)
+  world.run_days(3)
+  expect world.total(holding => holding.repairs.size) == repairs
+  expect world.libraries.all(library => (library.node.audit_count > 0) == (quorum <= 5))
+}
+
+test "the scenario's majority decides between a repair and a dispute" {
+  // Six of the nine copies agree, which is 66.7%.
+  (majority, repairs, disputes) = each((66, 3, 0), (67, 0, 9))
+  var world = World(Scenario { ..calm, majority })
+  for position in 0..3 { world.libraries[position].node.decay(ItemId(0), 0, 0, 1) }
+  world.run_days(3)
+  expect world.total(holding => holding.repairs.size) == repairs
+  expect world.total(holding => holding.disputes.size) == disputes
+}
