@@ -3,6 +3,7 @@ import random { Rng }
 import /src/holdings { Holding }
 import /src/messages { Envelope }
 import /src/names { ItemId }
+import /src/nodes { Node }
 import ./curator
 import ./library { Library, are_set_up_for, found_libraries }
 import ./network { Faults, Network }
@@ -87,6 +88,17 @@ fn World.crash_machines(edit self) {
 
 // A message that reaches a library that's down is gone.
 fn World.deliver_messages(edit self) {
+  // Nodes trust the network to say who sent a message, so nothing here may change a name.
+  claim before Node.receive(node, sender, message, _) {
+    last Network.next_arrival returned some(arrived)
+      and arrived == Envelope { sender, recipient: node.id, message }
+  }
+
+  claim before Network.send(_, envelope, _) {
+    last Node.receive(node, asker, _, _) returned some(reply)
+      and envelope == Envelope { sender: node.id, recipient: asker, message: reply }
+  }
+
   while @network.next_arrival(@now) is some(arrived) {
     edit library = @libraries[Int(arrived.recipient)]
     if not library.is_running(@now) { continue }
