@@ -91,6 +91,8 @@ test "a reversed repair stays reversed until the curator closes its dispute" {
   expect holding.offer(poll, 0, "a")
   expect holding.reverse_repair(0, start + 1h)
   expect holding.reversals[0] == Reversal { at: start + 1h, displaced: ['a'] }
+  expect holding.disputes[0]
+    == Dispute { raised_at: start + 1h, block: 0, camps: [libraries([0]), libraries([1, 2, 3])] }
 
   expect not holding.reverse_repair(each(-1, 0, 1), start + 2h)
   expect not holding.offer(poll, 0, "a")

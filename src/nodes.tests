@@ -71,6 +71,17 @@ test "repeating a vote doesn't make a quorum" {
   expect node.vote_counts[:repeated] == 3
 }
 
+test "a poll with a block that's short of votes isn't counted as conclusive" {
+  strict = Config { ..config, policy: Policy { quorum: 4, majority: 60 } }
+  var node = Node(poller, strict, libraries([0, 1, 2, 3, 4]), [holding_of("x")], start)
+  node.tick_at(0h)
+  node.hear_votes([1, 2, 3], "a")
+  (last_vote, audits) = each(("a", 1), ("y", 0))
+  node.hear_votes([4], last_vote)
+  node.tick_at(1h)
+  expect node.audit_count == audits
+}
+
 test "a ballot counts under its sender's name, and no other" {
   var node = polling_node("a")
   voter = each(1..=4)
@@ -159,6 +170,52 @@ test "an outvoted block is fetched from one backer after another, until the righ
   node.hear_block(request_for(1), "b")
   expect node.holds("ab")
   expect node.tick_at(9h).is_empty()
+}
+
+// The hours, from `first` up to `end`, in which the node sends anything.
+fn Node.sending_hours(edit self, first: Int, end: Int) -> List<Int> {
+  var hours = List<Int>()
+  for minute in first * 60..end * 60 {
+    if @tick_at(1m * minute).is_empty() { continue }
+    expect minute % 60 == 0
+    hours.push(minute / 60)
+  }
+
+  hours
+}
+
+test "a node asks every 4 hours for 12 hours, and then waits out its poll interval" {
+  weekly = Config { ..config, poll_interval: 7 * 24h }
+  var node = Node(poller, weekly, libraries([0, 1, 2, 3, 4]), [holding_of("a")], start + 2h)
+  expect node.sending_hours(0, 200) == [2, 6, 10, 170, 174, 178]
+  expect outvoted_node().sending_hours(1, 24) == [1, 5, 9]
+}
+
+test "voting and fetching each last 12 hours" {
+  var node = polling_node("x")
+  node.tick_at(12h - 1s)
+  node.hear_votes([1, 2, 3], "a")
+  expect recipients(node.tick_at(12h)) == [1]
+
+  (elapsed, held) = each((24h - 1s, "a"), (24h, "x"))
+  node.tick_at(elapsed)
+  node.hear_block(request_for(0), "a")
+  expect node.holds(held)
+}
+
+test "a node goes on asking for the blocks that haven't come" {
+  var node = polling_node("xy")
+  node.hear_votes([1, 2, 3, 4], "ab")
+  expect node.tick_at(1h).size == 2
+  node.hear_block(request_for(0), "a")
+  expect node.tick_at(5h).map(envelope => envelope.message) == [:block_request(request_for(1))]
+}
+
+test "a block that was sent for another poll isn't taken" {
+  var node = outvoted_node()
+  node.tick_at(1h)
+  node.hear_block(request_for(1, poll: each(0, 2)), "b")
+  expect node.holds("ax")
 }
 
 test "a block isn't taken while the voting is open" {
