@@ -122,3 +122,67 @@ test "the scenario's majority decides between a repair and a dispute" {
   expect world.total(holding => holding.repairs.size) == repairs
   expect world.total(holding => holding.disputes.size) == disputes
 }
+
+// Whether a count of chance events is within four standard deviations of what's due.
+fn is_about(count: Int, due: F64) -> Bool { (F64(count) - due).abs() <= 4.0 * due.sqrt() }
+
+test "each fault strikes at the scenario's rate" {
+  rates = Scenario {
+    ..small,
+    days: 200,
+    decay: 0.2,
+    crash: 0.1,
+    loss: 0.3,
+    repeat: 0.2,
+    delay: 0.1,
+  }
+
+  var world = World(rates), running_hours = 0
+  for _ in 0..rates.days {
+    world.decay_disks()
+    for _ in 0..24 {
+      running_hours += world.libraries.count(library => library.is_running(world.now))
+      world.run_hour()
+    }
+  }
+
+  expect is_about(world.decay_count, 0.2 * F64(200 * 9 * 2 * 4))
+  expect is_about(world.crash_count, 0.1 * F64(running_hours) / 24.0)
+
+  traffic = world.network.traffic
+  carried = traffic.sent - traffic.lost
+  expect is_about(traffic.lost, 0.3 * F64(traffic.sent))
+  expect is_about(traffic.repeated, 0.2 * F64(carried))
+  expect is_about(traffic.delayed, 0.1 * F64(carried + traffic.repeated))
+}
+
+test "decay always changes the block that it strikes" {
+  world = run(Scenario { ..calm, days: 1, libraries: 1, blocks: 5000, decay: 1.0 })
+  expect world.decay_count == 5000 and world.damaged_block_count() == 5000
+}
+
+test "a crash loses the poll in progress, and takes the library down for up to three days" {
+  // No message arrives, so a poll that survived would go on sending reminders.
+  var world = World(Scenario { ..calm, libraries: 500, crash: 1.0, loss: 1.0 })
+  world.now += 24h
+  for edit library in world.libraries { _ = library.node.tick(world.now, edit world.rng) }
+  for _ in 0..200 { world.crash_machines() }
+  expect world.crash_count == 500
+
+  outages = world.libraries.map(library => library.down_until - world.now)
+  expect outages.min() == 1h and outages.max() == 72h
+  for edit library in world.libraries {
+    expect library.node.tick(world.now + 4h, edit world.rng).is_empty()
+  }
+}
+
+test "a library that's down neither polls nor votes, and takes part again once it's back" {
+  var world = World(Scenario { ..calm, libraries: 4 })
+  world.libraries[0].down_until = start + 5 * 24h
+  world.run_days(4)
+  expect world.libraries[0].node.poll_count == 0
+  expect world.libraries.all(library => library.node.audit_count == 0)
+
+  world.run_days(3)
+  expect world.libraries.all(library => library.node.audit_count > 0)
+}
