@@ -1,5 +1,5 @@
 // These tests run the real main on a simulated machine.
-import server/scenarios { CommandResult, run_command }
+import server/scenarios { CommandResult, run_command, start_command }
 
 fn with_tool(scene: fn()) { scenarios.run(main, autostart: false, scene) }
 
@@ -29,6 +29,52 @@ test "a library with no peers polls, but audits nothing" with scenarios {
       """
     expect run_command("--libraries 1 --items 1 --days 3 {faultless}")
       == CommandResult { stdout: expected }
+  })
+}
+
+// If this run changes, so must README.md, which shows it and explains its lines.
+test "the defaults give the report in README.md" with scenarios {
+  with_tool(() => {
+    expected = """
+      12 libraries, 20 items of 8 blocks, 365 days, seed 1
+
+      Crashes   48 in all
+      Messages  85,613 sent, 8,600 lost, 3,933 repeated, 1,634 delayed
+      Votes     32,412 counted, 1,363 for other editions, 3,010 repeated, 1,665 too late, 0 uninvited
+      Polls     4,329 started, 4,219 conclusive
+      Blocks    142 struck by decay, 8 damaged at the end
+      Repairs   134 made, 1 reversed
+      Disputes  3 raised, 0 still open
+
+      Repairs, reversed and then newest first (3 of 134)
+      day  library  item  block  votes   status
+      10   5        15    4      5 of 5  reversed on day 30
+      362  4        1     1      8 of 8  stands
+      359  1        13    0      8 of 8  stands
+
+      Disputes, open and then newest first (3 of 3)
+      day  library  item  block  split  status
+      30   5        15    4      1-5    closed on day 30
+      13   0        15    0      1-1-4  closed on day 30
+      10   5        15    0      1-1-4  closed on day 30
+
+      Items longest without an audit (3 of 20)
+      item  days  library  edition  last audit
+      5     365   1        2        never
+      16    365   7        2        never
+      15    40    11       2        day 324
+
+      """
+    expect run_command("--rows 3") == CommandResult { stdout: expected }
+  })
+}
+
+test "a report that can't be printed is a failure" with scenarios {
+  with_tool(() => {
+    tool = start_command("--days 1")
+    tool.close_output()
+    expect tool.wait_for_exit(1s) == 1
+    expect tool.stderr().starts_with("audit: the report was lost: ")
   })
 }
 

@@ -15,6 +15,33 @@ fn World.holding_at(self, library: Str, item: Str) -> read Holding {
   @libraries[number(library)].node.holdings[ItemId(number(item))]
 }
 
+test "the summary adds up what happened at each library" {
+  world = run(eventful)
+  nodes = world.libraries.map(library => library.node)
+  holdings = nodes.flat_map(node => node.holdings.values())
+  traffic = world.network.traffic
+  open = holdings.sum(holding => holding.disputes.size)
+
+  counts = summary(world)
+    .lines()
+    .map(line => line.replace(",", "").words().filter_map(word => word.to_int()))
+  expected: List<List<Int>> = [
+    [world.crash_count],
+    [traffic.sent, traffic.lost, traffic.repeated, traffic.delayed],
+    [Reception.counted, :other_edition, :repeated, :stale, :uninvited].map(reception => {
+      nodes.sum(node => node.vote_counts.get(reception) else 0)
+    }),
+    [nodes.sum(node => node.poll_count), nodes.sum(node => node.audit_count)],
+    [world.decay_count, world.damaged_block_count()],
+    [
+      holdings.sum(holding => holding.repairs.size),
+      holdings.sum(holding => holding.reversals.size),
+    ],
+    [open + holdings.sum(holding => holding.closed_disputes.size), open],
+  ]
+  expect counts == expected
+}
+
 test "every repair is listed, reversed and then newest first" {
   world = run(eventful)
   rows = rows_of(repair_list(world, 1000))
