@@ -153,6 +153,7 @@ pub fn Node.new(
   take collection: List<Holding>,
   first_poll_at: Moment,
 ) -> Node {
+  claim result.round is none
   claim every library: LibraryId {
     result.peers.has(library) == (library != id and libraries.has(library))
   }

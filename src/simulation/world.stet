@@ -29,6 +29,12 @@ pub fn whole_days(duration: Duration) -> Int { duration / 24h }
 pub fn run(scenario: Scenario) -> World {
   claim identical(result.scenario, scenario)
 
+  // Nodes trust the network to say who sent a message, so they must hear only what it delivers.
+  claim before Node.receive(node, sender, message, _) {
+    last Network.next_arrival returned some(arrived)
+      and arrived == Envelope { sender, recipient: node.id, message }
+  }
+
   var world = World(scenario)
   for _ in 0..scenario.days { world.run_day() }
   world
@@ -88,12 +94,7 @@ fn World.crash_machines(edit self) {
 
 // A message that reaches a library that's down is gone.
 fn World.deliver_messages(edit self) {
-  // Nodes trust the network to say who sent a message, so nothing here may change a name.
-  claim before Node.receive(node, sender, message, _) {
-    last Network.next_arrival returned some(arrived)
-      and arrived == Envelope { sender, recipient: node.id, message }
-  }
-
+  // A reply goes back to the library that asked, under the name of the one that answered.
   claim before Network.send(_, envelope, _) {
     last Node.receive(node, asker, _, _) returned some(reply)
       and envelope == Envelope { sender: node.id, recipient: asker, message: reply }
