@@ -117,6 +117,7 @@ pub spec fn is_acted_on(
 pub fn Holding.audit(edit self, poll: Poll, policy: Policy, now: Moment) -> Findings {
   require @is_subject_of(poll)
 
+  claim never panics
   claim @blocks == old @blocks
   claim result.is_conclusive == is_audit_of(self, poll, policy)
   claim is_acted_on(old self, self, poll, policy, now)

@@ -239,6 +239,9 @@ pub fn Node.receive(edit self, sender: LibraryId, take message: Message, now: Mo
 
   claim is_truthful_reply(result, message, old @holdings)
 
+  // No message can stop a node, whatever a lying library puts in it.
+  claim never panics
+
   match take message {
     :invitation(poll, item) => return :vote((try @holdings.get(item)).ballot(poll))
     :vote(ballot) => {
@@ -281,6 +284,7 @@ spec fn is_carried_out(ruling: Ruling, before: Holding, after: Holding, now: Mom
 // so that votes from before it can't undo it.
 pub fn Node.apply_ruling(edit self, item: ItemId, ruling: Ruling, now: Moment) -> ignorable Bool {
   // A ruling is carried out whenever it can be, and touches no other item.
+  claim never panics
   claim result == ((old @holdings).get(item) is some(holding) and can_carry_out(ruling, holding))
   claim every held, before in old @holdings {
     @holdings.get(held) is some(after)
