@@ -59,24 +59,42 @@ memory limits a scenario's size: it takes about 120 MB for each million blocks, 
 Two blocks count as the same if their SHA-256 digests are. The network is trusted to say who sent a
 message.
 
-**Proved,** for any messages in any order, and crashes between any two of a node's steps:
+**Proved of a node,** for any messages in any order, and crashes between any two of its steps:
 - Apart from decay and a curator's reversal, a block changes only to bytes that a quorum of peers
   voted for, and that a strong majority of the copies compared hold.
-- Those votes come from different invited libraries, for the same item and edition, in the node's
-  newest poll. A node never uses a poll's number twice.
-- A repair records the bytes that it replaced, and that record is never lost. Reversing a repair for
-  the first time always puts exactly those bytes back, and changes no other block.
-- When a copy is audited against a poll, every divided block goes into dispute. No poll changes a
-  disputed block, and only a curator closes a dispute.
-- A poll with fewer votes than the quorum doesn't count as an audit.
+- A poll starts with no votes, and gains one only when a ballot arrives, under its sender's name.
+  The ballot counts exactly when it's an invited library's first answer, it's for the same item and
+  edition in the node's newest poll, and the voting is open. A poll's number is never used twice.
+- A node's own vote gives its copy's edition and present bytes, and names the poll that asked.
+- A repair records the bytes that it replaced, and that record is never lost. Only a curator
+  reverses a repair. Doing so for the first time always puts exactly those bytes back, keeps the
+  ones that it takes out, and changes no other block.
+- Voting stays open until all who were invited have answered or its deadline has come. At the node's
+  next tick, every divided block goes into dispute. Only a crash, or a ruling about the same item,
+  loses a poll before that.
+- No poll changes a disputed block, and a dispute stays open until a curator closes that very one.
+- A copy is only called audited by a poll about it that had a quorum of votes, and no block that was
+  short of them. No ruling makes it so, and recataloging it as another edition takes that away.
+- A poll invites as many peers as it's meant to, in a new draw from all of them.
+- No message or ruling makes a node panic as it handles it, and nor does judging any set of votes.
+
+**Proved of the simulation:**
+- Every node's settings are the quorum, majority, sample size and poll interval in the parsed
+  options, for the whole run.
+- A node hears only what the network hands over, under the sender's name that's on it.
 
 **Only tested:**
-- That polls start and finish on time, that each finished poll is used to audit its copy, and that
-  outvoted blocks are fetched, so that damage does get repaired.
-- That a node's vote describes its own copy, and that it carries out its curator's rulings.
-- The simulated network, disks and curators, the options and the report.
+- That the digest is the SHA-256 of the whole block. The proofs take that function as it is.
+- That the draw is even, so that every peer gets its turn.
+- That polls start, send reminders and end on time, and that outvoted blocks are fetched, so that
+  damage does get repaired.
+- Which libraries a dispute or a repair names, and the counts of votes and audits.
+- That the network hands over only what was sent, and its faults. The simulated crashes, disks and
+  curators, the parsing of the options, and the report.
 
-Indexes and arithmetic that the compiler can't prove safe are checked at run time.
+**Checked at run time:** the indexes and arithmetic that the compiler can't prove safe, in a node's
+tick and in the simulation. The proofs about those cover the calls that return, and no proof covers
+running out of memory.
 
 ## Where things are
 
