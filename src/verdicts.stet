@@ -117,7 +117,15 @@ pub fn judge(poll: Poll, policy: Policy, block: Int, own: Digest) -> Verdict {
   if policy.is_strong(own_share, copies) { return :sound }
 
   var has_rival = false
-  for vote in poll.votes {
+  for at, vote in poll.votes {
+    // No vote so far is for other bytes with a strong majority, and has_rival is up to date.
+    invariant every seen in 0..at {
+      digest = poll.votes[seen].ballot.digests[block]
+      digest == own
+        or (not has_strong_majority(poll, policy, block, own, digest)
+          and (has_rival or support(poll, block, digest) <= 1))
+    }
+
     candidate = vote.ballot.digests[block]
     if candidate == own { continue }
 
@@ -127,6 +135,13 @@ pub fn judge(poll: Poll, policy: Policy, block: Int, own: Digest) -> Verdict {
     }
 
     if backers > 1 { has_rival = true }
+  }
+
+  // Bytes that have any support were some vote's candidate, so the loop has looked at them all.
+  prove every other: Digest {
+    other == own
+      or (not has_strong_majority(poll, policy, block, own, other)
+        and (has_rival or support(poll, block, other) <= 1))
   }
 
   if own_share * 2 > copies and not has_rival { :sound } else { :divided }
