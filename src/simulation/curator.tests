@@ -53,6 +53,15 @@ test "a block that was wrongly repaired twice gets its oldest bytes back" {
   expect libraries[0].holding().blocks[0] == published
 }
 
+test "a wrong repair isn't reversed over a later one that put the block right" {
+  var libraries = four_libraries()
+  libraries[0].node.decay(item, 0, 0, 1)
+  libraries[0].repair_with("wrong", day(1))
+  libraries[0].repair_with(published, day(2))
+  visit_all(edit libraries, day(3))
+  expect libraries[0].holding().blocks[0] == published
+}
+
 test "a repair in the same hour as a visit is reviewed at the next" {
   var libraries = four_libraries()
   visit_all(edit libraries, day(1))
