@@ -62,6 +62,32 @@ test "a wrong repair isn't reversed over a later one that put the block right" {
   expect libraries[0].holding().blocks[0] == published
 }
 
+type Event = decay | right_repair | wrong_repair | other_wrong_repair | visit
+
+test "a visit never damages a block, and undoes the damage that repairs did" (
+  history: List<Event>,
+) {
+  var libraries = four_libraries(), was_spoiled_by_repair = false
+  for index, event in history + [Event.visit] {
+    now = day(index + 1)
+    held = libraries[0].holding().blocks[0]
+    match event {
+      :decay => libraries[0].node.decay(item, 0, index % held.size, 1)
+      :right_repair | :wrong_repair | :other_wrong_repair => {
+        bytes = if event is :right_repair { published[..] } else { event.name.bytes }
+        libraries[0].repair_with(bytes, now)
+        if held == published and bytes != published { was_spoiled_by_repair = true }
+      }
+      :visit => {
+        visit_all(edit libraries, now)
+        expect (libraries[0].holding().blocks[0] == published)
+          == (held == published or was_spoiled_by_repair)
+        was_spoiled_by_repair = false
+      }
+    }
+  }
+}
+
 test "a repair in the same hour as a visit is reviewed at the next" {
   var libraries = four_libraries()
   visit_all(edit libraries, day(1))
