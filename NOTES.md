@@ -45,7 +45,8 @@
   repeat the repair.
 - A curator's ruling ends any poll in progress about that item. A recataloged copy counts as never
   audited.
-- The simulated curators know what was published. They reverse repairs that put in the wrong bytes,
-  correct the catalogs of the running libraries in each dispute, and close it.
+- The simulated curators know what was published. They reverse a repair that put in the wrong bytes,
+  unless that would damage a block that's right again by now. They correct the catalogs of the
+  running libraries in each dispute, and close it.
 - Days, libraries, items and blocks are numbered from 0. An item has gone without an audit for as
   long as its most neglected copy has.

@@ -82,6 +82,7 @@ message.
 - Every node's settings are the quorum, majority, sample size and poll interval in the parsed
   options, for the whole run.
 - A node hears only what the network hands over, under the sender's name that's on it.
+- The curators never change a block that has the bytes that its library first collected.
 
 **Only tested:**
 - That the digest is the SHA-256 of the whole block. The proofs take that function as it is.
@@ -89,8 +90,8 @@ message.
 - That polls start, send reminders and end on time, and that outvoted blocks are fetched, so that
   damage does get repaired.
 - Which libraries a dispute or a repair names, and the counts of votes and audits.
-- That the network hands over only what was sent, and its faults. The simulated crashes, disks and
-  curators, the parsing of the options, and the report.
+- That the network hands over only what was sent, and its faults. The simulated crashes and disks,
+  the rest of what the curators do, the parsing of the options, and the report.
 
 **Checked at run time:** the indexes and arithmetic that the compiler can't prove safe, in a node's
 tick and in the simulation. The proofs about those cover the calls that return, and no proof covers

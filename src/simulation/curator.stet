@@ -1,5 +1,5 @@
 // A stand-in for a library's curator, who can find out what was published, as no node can.
-import /src/holdings { Dispute }
+import /src/holdings { Dispute, Repair }
 import /src/names { ItemId }
 import ./library { Library }
 import ./publisher { published_block }
@@ -51,10 +51,20 @@ fn reverse_wrong_repairs(edit library: Library, item: ItemId, now: Moment) {
     repair = library.node.holdings[item].repairs[index]
     if repair.at < library.reviewed_at { return }
 
-    if not library.is_authentic(item, repair.block, repair.installed) {
+    if should_reverse(library, item, repair) {
       library.node.apply_ruling(item, :reverse_repair(index), now)
     }
   }
+}
+
+// A wrong repair is left alone if it replaced damaged bytes, and the block has since been put
+// right.
+fn should_reverse(library: Library, item: ItemId, repair: Repair) -> Bool {
+  if library.is_authentic(item, repair.block, repair.installed) { return false }
+
+  held = library.node.holdings[item].blocks[repair.block]
+  library.is_authentic(item, repair.block, repair.replaced)
+    or not library.is_authentic(item, repair.block, held)
 }
 
 // Has each running library in the dispute check which edition it really holds.
