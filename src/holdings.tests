@@ -102,6 +102,13 @@ test "a reversed repair stays reversed until the curator closes its dispute" {
   expect holding.offer(poll, 0, "a")
 }
 
+test "a reversal's dispute names the peers who sided with the poller too" {
+  var holding = holding_of("x")
+  expect holding.offer(poll_of(["a", "a", "a", "x", "a", "a", "a"]), 0, "a")
+  expect holding.reverse_repair(0, start)
+  expect holding.disputes[0].camps == [libraries([0, 4]), libraries([1, 2, 3, 5, 6, 7])]
+}
+
 type Letter = a | b | c
 type Position = Int where 0 <= it < 2
 
