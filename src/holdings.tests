@@ -128,6 +128,30 @@ test "reversing the repairs, newest first, goes back through every earlier copy"
   }
 }
 
+// The peers' copies of an item of two blocks.
+type Copies = List<(Letter, Letter)> where it.size >= 2
+
+test "however a dispute arises, it groups all who took part by the bytes that they held" (
+  peers: Copies,
+) {
+  policy = Policy { quorum: 2, majority: 51 }
+  voted = peers.map(((first, second)) => "{first.name}{second.name}")
+  poll = poll_of(voted.map(letters => letters[..]))
+
+  var holding = holding_of("ab")
+  for block, backers in holding.audit(poll, policy, start).wanted {
+    bytes = blocks_of(voted[Int(backers[0]) - 1])[block]
+    expect holding.repair(poll, policy, block, bytes, start)
+    expect holding.reverse_repair(holding.repairs.size - 1, start)
+  }
+
+  copies: List<Text> = ["ab"] + voted
+  everyone = List.filled_by(copies.size, number => LibraryId(number))
+  for block, dispute in holding.disputes {
+    expect dispute.camps == everyone.group_by(id => copies[Int(id)][block]).values()
+  }
+}
+
 test "an audit doesn't carry over to another edition" {
   var holding = holding_of("a")
   _ = holding.audit(poll_of(["a", "a", "a"]), usual_policy, start)
