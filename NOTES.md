@@ -42,7 +42,7 @@
 - A block has at most one open dispute at each library. Closing it hands the block back to the
   polls, so one that's beyond repair is disputed again.
 - A reversal keeps the bytes that it takes out, and raises a dispute, so that the next poll doesn't
-  repeat the repair.
+  repeat the repair. That dispute has the sides of the poll that led to the repair.
 - A curator's ruling ends any poll in progress about that item. A recataloged copy counts as never
   audited.
 - The simulated curators know what was published. They reverse a repair that put in the wrong bytes,

@@ -11,6 +11,7 @@ pub data Repair {
   installed: List<u8>,
   backers: List<LibraryId>,
   vote_count: Size,
+  camps: List<List<LibraryId>>,  // how the poll split, for the dispute that a reversal raises
 }
 
 // A reversal keeps the bytes that it takes out too.
@@ -188,7 +189,8 @@ pub fn Holding.repair(
   if @disputes.has(block) { return false }
 
   digest = digest_of(bytes)
-  if judge(poll, policy, block, digest_of(@blocks[block])) != :outvoted(digest) { return false }
+  own = digest_of(@blocks[block])
+  if judge(poll, policy, block, own) != :outvoted(digest) { return false }
 
   replaced = replace(edit @blocks[block], bytes)
   @repairs.push(Repair {
@@ -199,6 +201,7 @@ pub fn Holding.repair(
     installed: bytes,
     backers: holders(poll, block, digest),
     vote_count: poll.votes.size,
+    camps: camps(poll, block, own),
   })
 
   true
@@ -236,8 +239,7 @@ pub fn Holding.reverse_repair(edit self, index: Int, now: Moment) -> Bool {
   displaced = replace(edit @blocks[repair.block], repair.replaced)
   @reversals[index] = Reversal { at: now, displaced }
   if not @disputes.has(repair.block) {
-    sides: List<List<LibraryId>> = [[repair.poll.poller], repair.backers]
-    @disputes[repair.block] = Dispute { raised_at: now, block: repair.block, camps: sides }
+    @disputes[repair.block] = Dispute { raised_at: now, block: repair.block, camps: repair.camps }
   }
 
   true

@@ -20,6 +20,7 @@ test "a repair replaces one block, and keeps what it replaced" {
       installed: ['b'],
       backers: libraries([1, 2, 3]),
       vote_count: 3,
+      camps: [libraries([0]), libraries([1, 2, 3])],
     },
   ]
 }
