@@ -1,3 +1,4 @@
+import sim
 import ./publisher { second_edition }
 
 // Few items, so that each is polled often and late votes meet later polls about the same item.
@@ -185,4 +186,15 @@ test "a library that's down neither polls nor votes, and takes part again once i
 
   world.run_days(3)
   expect world.libraries.all(library => library.node.audit_count > 0)
+}
+
+fn bytes_to_run(scenario: Scenario) -> Int {
+  sim.bytes_allocated(() => { expect run(scenario).libraries.size == scenario.libraries })
+}
+
+// Few polls start, so nearly all of the memory is for the libraries and their copies.
+const idle = Scenario { ..calm, days: 1, poll_days: 1000, blocks: 1 }
+
+test "a library takes a few kilobytes, however many peers it has" {
+  expect bytes_to_run(Scenario { ..idle, libraries: 2000 }) < 2000 * 5000
 }
