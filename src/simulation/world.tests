@@ -198,3 +198,18 @@ const idle = Scenario { ..calm, days: 1, poll_days: 1000, blocks: 1 }
 test "a library takes a few kilobytes, however many peers it has" {
   expect bytes_to_run(Scenario { ..idle, libraries: 2000 }) < 2000 * 5000
 }
+
+test "a scenario that's ten times as large in any one way takes about ten times the memory" {
+  base = Scenario { ..calm, days: 2, blocks: 1, decay: 0.01 }
+  (smaller, larger) = each(
+    (Scenario { ..base, libraries: 400 }, Scenario { ..base, libraries: 4000 }),
+    (Scenario { ..base, items: 400 }, Scenario { ..base, items: 4000 }),
+    (Scenario { ..base, blocks: 400 }, Scenario { ..base, blocks: 4000 }),
+    (Scenario { ..base, days: 100 }, Scenario { ..base, days: 1000 }),
+    (
+      Scenario { ..base, libraries: 101, sample: 10 },
+      Scenario { ..base, libraries: 101, sample: 100 },
+    ),
+  )
+  expect bytes_to_run(larger) <= 13 * bytes_to_run(smaller)
+}
