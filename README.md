@@ -51,8 +51,10 @@ each version of the block, with the poller's first. Here library 5 had cataloged
 item 15 as the first, so one of its blocks was taken for damage, until the curator reversed that.
 Items 5 and 16 each have an edition that too few libraries hold for it to be audited.
 
-The command exits with 2 for a wrong option, and with 1 if it can't print the report. Only
-memory limits a scenario's size: it takes about 120 MB for each million blocks, over all libraries.
+The command exits with 2 for a wrong option, with 1 if it can't print the report, and with 102 if
+it's refused memory. Nothing else limits a scenario's size. A million blocks, over all libraries,
+take about 130 MB in items of 8 blocks, and about 400 MB in tiny or huge items. Each library, repair
+and dispute takes about 1 KB more.
 
 ## How sure it is
 
@@ -75,7 +77,7 @@ message.
 - No poll changes a disputed block, and a dispute stays open until a curator closes that very one.
 - A copy is only called audited by a poll about it that had a quorum of votes, and no block that was
   short of them. No ruling makes it so, and recataloging it as another edition takes that away.
-- A poll invites as many peers as it's meant to, in a new draw from all of them.
+- A poll invites as many different peers as it's meant to, in a new draw from all of them.
 - No message or ruling makes a node panic as it handles it, and nor does judging any set of votes.
 
 **Proved of the simulation:**
@@ -101,6 +103,7 @@ running out of memory.
 
 | In src/ | What it has |
 |-|-|
+| rosters.stet | which peers a poll invites |
 | polls.stet | which votes count |
 | verdicts.stet | what the votes say about a block |
 | holdings.stet | a copy of an item, with its repairs, reversals and disputes |

@@ -7,6 +7,7 @@ import ./holdings {
 import ./messages { BlockRequest, Envelope, Message }
 import ./names { Edition, ItemId, LibraryId, PollId, digest_of }
 import ./polls { Poll, Reception, Vote, is_recorded }
+import ./rosters { Roster }
 import ./verdicts { Policy, is_agreed }
 
 const voting_time = 12h
@@ -34,10 +35,11 @@ pub type Node {
   pub readonly poll_count: Size = 0,
   pub readonly audit_count: Size = 0,
   pub readonly vote_counts: Map<Reception, Int> = Map(),
-  peers: List<LibraryId>,
+  roster: Roster,
   next_poll_at: Moment,
   round: Round? = none,
 }
+  claim @roster.has(@id)
   claim every item, holding in @holdings { holding.item == item }
   // The open poll is about a copy that the node holds, as it's cataloged now.
   claim if @round is some(round) {
@@ -47,8 +49,8 @@ pub type Node {
   }
   // A poll invites as many peers as it's meant to.
   claim if @round is some(round) {
-    round.poll.invited.size == min(@config.sample_size, @peers.size)
-      and every peer in round.poll.invited { @peers.has(peer) }
+    round.poll.invited.size == min(@config.sample_size, @roster.size() - 1)
+      and every peer in round.poll.invited { @roster.has(peer) and peer != @id }
   }
   // Only the newest poll is ever open.
   claim if @round is some(round) { round.poll.id == PollId { poller: @id, number: @poll_count } }
@@ -96,7 +98,7 @@ pub type Node {
   }
   // Nothing changes the policy, or who the node and its peers are.
   claim every method {
-    @config == old @config and @id == old @id and @peers == old @peers
+    @config == old @config and @id == old @id and @roster == old @roster
   }
   // No message, timer or crash changes a block without the agreement of the open poll.
   claim every pub method except [apply_ruling, decay] {
@@ -149,19 +151,18 @@ spec fn is_request_of(poll: Poll, message: Message) -> Bool {
 pub fn Node.new(
   id: LibraryId,
   config: Config,
-  libraries: [LibraryId],
+  take roster: Roster,
   take collection: List<Holding>,
   first_poll_at: Moment,
 ) -> Node {
+  require roster.has(id)
+
   claim result.round is none
-  claim every library: LibraryId {
-    result.peers.has(library) == (library != id and libraries.has(library))
-  }
+  claim result.id == id and result.roster == roster
 
   var by_item = Map<ItemId, Holding>()
   for holding in take collection { by_item.put(holding.item, holding) }
-  peers = libraries.filter(library => library != id)
-  Node { id, holdings: by_item, config, peers, next_poll_at: first_poll_at }
+  Node { id, holdings: by_item, config, roster, next_poll_at: first_poll_at }
 }
 
 // Does whatever has come due.
@@ -185,8 +186,8 @@ pub fn Node.tick(edit self, now: Moment, edit rng: Rng) -> List<Envelope> {
   // Each new poll invites a fresh sample, drawn from all of the peers.
   claim if @poll_count != old @poll_count {
     @round is some(round)
-      and any Rng.sample<LibraryId>(_, pool) returned drawn {
-        pool == @peers and round.poll.invited == drawn
+      and any Roster.draw_peers(roster, poller) returned drawn {
+        roster == @roster and poller == @id and round.poll.invited == drawn
       }
   }
 
@@ -339,7 +340,7 @@ fn Node.start_poll(edit self, now: Moment, edit rng: Rng) {
   if @holdings.is_empty() { return }
 
   holding = @holdings.value_at(@poll_count % @holdings.size)
-  invited = rng.sample(@peers, @config.sample_size)
+  invited = @roster.draw_peers(@id, @config.sample_size, edit rng)
   id = PollId { poller: @id, number: @poll_count + 1 }
   poll = Poll(id, holding.item, holding.edition, holding.blocks.size, invited)
 

@@ -5,7 +5,7 @@ import ./fixtures {
 const config = Config { policy: usual_policy, sample_size: 4, poll_interval: 24h }
 
 fn node_holding(take collection: List<Holding>) -> Node {
-  Node(poller, config, libraries([0, 1, 2, 3, 4]), collection, start)
+  Node(poller, config, Roster(5), collection, start)
 }
 
 fn poll_number(number: Int) -> PollId { PollId { poller, number } }
@@ -73,7 +73,7 @@ test "repeating a vote doesn't make a quorum" {
 
 test "a poll with a block that's short of votes isn't counted as conclusive" {
   strict = Config { ..config, policy: Policy { quorum: 4, majority: 60 } }
-  var node = Node(poller, strict, libraries([0, 1, 2, 3, 4]), [holding_of("x")], start)
+  var node = Node(poller, strict, Roster(5), [holding_of("x")], start)
   node.tick_at(0h)
   node.hear_votes([1, 2, 3], "a")
   (last_vote, audits) = each(("a", 1), ("y", 0))
@@ -113,13 +113,8 @@ test "items take turns, even if nobody answers" {
 
 test "every set of peers is invited about equally often, for each item" {
   collection: List<Holding> = [holding_of("a"), holding_of("b", ItemId(2))]
-  var node = Node(
-    poller,
-    Config { ..config, sample_size: 3 },
-    libraries([1, 2, 0, 3, 4, 5]),
-    collection,
-    start,
-  )
+  own = each(0, 2, 5)
+  var node = Node(LibraryId(own), Config { ..config, sample_size: 3 }, Roster(6), collection, start)
   var rng = random.new(each(1..=3)), polls = Map<(ItemId, List<Int>), Int>()
   for day in 0..2000 {
     invitations = node.tick(start + 24h * day, edit rng)
@@ -131,7 +126,7 @@ test "every set of peers is invited about equally often, for each item" {
   // take 10.
   expect polls.size == 20
   for (_, invited), count in polls {
-    expect Set.of(invited).size == 3 and not invited.has(0)
+    expect Set.of(invited).size == 3 and not invited.has(own)
     expect 60 <= count <= 140
   }
 }
@@ -186,7 +181,7 @@ fn Node.sending_hours(edit self, first: Int, end: Int) -> List<Int> {
 
 test "a node asks every 4 hours for 12 hours, and then waits out its poll interval" {
   weekly = Config { ..config, poll_interval: 7 * 24h }
-  var node = Node(poller, weekly, libraries([0, 1, 2, 3, 4]), [holding_of("a")], start + 2h)
+  var node = Node(poller, weekly, Roster(5), [holding_of("a")], start + 2h)
   expect node.sending_hours(0, 200) == [2, 6, 10, 170, 174, 178]
   expect outvoted_node().sending_hours(1, 24) == [1, 5, 9]
 }

@@ -3,6 +3,7 @@ import random { Rng }
 import /src/holdings { Holding }
 import /src/names { Edition, ItemId, LibraryId }
 import /src/nodes { Config, Node }
+import /src/rosters { Roster }
 import /src/verdicts { Policy }
 import ./publisher { first_edition, published_block, second_edition }
 import ./scenario { Scenario }
@@ -39,14 +40,14 @@ pub fn found_libraries(scenario: Scenario, start: Moment, edit rng: Rng) -> List
     poll_interval: 24h * scenario.poll_days,
   }
 
-  ids = List.filled_by(scenario.libraries, number => LibraryId(number))
+  roster = Roster(scenario.libraries)
   var titles = List.filled_by(scenario.items, number => {
     second_edition_share = if rng.chance(scenario.revised) { rng.float() } else { 0.0 }
     Title { item: ItemId(number), second_edition_share }
   })
 
   var libraries = List<Library>()
-  for id in ids {
+  for position in 0..scenario.libraries {
     rng.shuffle(edit titles)  // Each library polls in its own order, and at its own hour.
     first_poll_at = start + 1h * rng.below(24 * scenario.poll_days)
 
@@ -59,7 +60,7 @@ pub fn found_libraries(scenario: Scenario, start: Moment, edit rng: Rng) -> List
       true_editions[title.item] = edition
     }
 
-    node = Node(id, config, ids, collection, first_poll_at)
+    node = Node(LibraryId(position), config, roster, collection, first_poll_at)
     libraries.push(Library { node, true_editions, down_until: start, reviewed_at: start })
   }
 
