@@ -74,6 +74,8 @@ message.
 - Voting stays open until all who were invited have answered or its deadline has come. At the node's
   next tick, every divided block goes into dispute. Only a crash, or a ruling about the same item,
   loses a poll before that.
+- At that tick the node also starts fetching each outvoted block that isn't in dispute, and it takes
+  the agreed bytes if they arrive while it's fetching.
 - No poll changes a disputed block, and a dispute stays open until a curator closes that very one.
 - A copy is only called audited by a poll about it that had a quorum of votes, and no block that was
   short of them. No ruling makes it so, and recataloging it as another edition takes that away.
@@ -89,8 +91,8 @@ message.
 **Only tested:**
 - That the digest is the SHA-256 of the whole block. The proofs take that function as it is.
 - That the draw is even, so that every peer gets its turn.
-- That polls start, send reminders and end on time, and that outvoted blocks are fetched, so that
-  damage does get repaired.
+- That polls start, send reminders and end on time, and that fetching asks the repair's backers and
+  waits for them, so that damage does get repaired.
 - Which libraries a dispute or a repair names, and the counts of votes and audits.
 - That the network hands over only what was sent, and its faults. The simulated crashes and disks,
   the rest of what the curators do, the parsing of the options, and the report.

@@ -1,5 +1,5 @@
 // A library's copy of one item, and its history. Only this module changes a block.
-import ./names { Edition, ItemId, LibraryId, PollId, digest_of }
+import ./names { Digest, Edition, ItemId, LibraryId, PollId, digest_of }
 import ./polls { Ballot, Poll }
 import ./verdicts { Policy, camps, holders, is_agreed, is_divided, is_short_of_votes, judge }
 
@@ -114,6 +114,13 @@ pub spec fn is_acted_on(
     }
 }
 
+// The poll agreed on other bytes for the block, and it isn't waiting for a curator.
+pub spec fn needs_repair(holding: Holding, poll: Poll, policy: Policy, block: Int) -> Bool {
+  not holding.disputes.has(block) and any other: Digest {
+    other != digest_of(holding.blocks[block]) and is_agreed(poll, policy, block, other)
+  }
+}
+
 // Acts on a finished poll: raises a dispute for each divided block, and lists the outvoted ones.
 pub fn Holding.audit(edit self, poll: Poll, policy: Policy, now: Moment) -> Findings {
   require @is_subject_of(poll)
@@ -122,6 +129,9 @@ pub fn Holding.audit(edit self, poll: Poll, policy: Policy, now: Moment) -> Find
   claim @blocks == old @blocks
   claim result.is_conclusive == is_audit_of(self, poll, policy)
   claim is_acted_on(old self, self, poll, policy, now)
+  claim every block in 0..@blocks.size {
+    if needs_repair(old self, poll, policy, block) { result.wanted.has(block) }
+  }
 
   var findings = Findings { is_conclusive: poll.votes.size >= policy.quorum, wanted: Map() }
   for block in 0..@blocks.size {
@@ -135,6 +145,10 @@ pub fn Holding.audit(edit self, poll: Poll, policy: Policy, now: Moment) -> Find
       == (poll.votes.size >= policy.quorum and every done in 0..block {
         not is_short_of_votes(poll, policy, done, digest_of(@blocks[done]))
       })
+
+    invariant every done in 0..block {
+      if needs_repair(old self, poll, policy, done) { findings.wanted.has(done) }
+    }
 
     own = digest_of(@blocks[block])
     match judge(poll, policy, block, own) {

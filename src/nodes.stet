@@ -3,6 +3,7 @@
 import random { Rng }
 import ./holdings {
   Holding, WantedBlocks, describes, is_acted_on, is_audit_of, is_prefix, is_reversed, is_reversible,
+  needs_repair,
 }
 import ./messages { BlockRequest, Envelope, Message }
 import ./names { Edition, ItemId, LibraryId, PollId, digest_of }
@@ -177,6 +178,19 @@ pub fn Node.tick(edit self, now: Moment, edit rng: Rng) -> List<Envelope> {
       }
   }
 
+  // When the voting is over, the node starts to fetch every block that needs repair.
+  claim if old @round is some(before) and is_voting_over(before, now) {
+    (old @holdings).get(before.poll.item) is some(holding)
+      and every block in 0..holding.blocks.size {
+        if needs_repair(holding, before.poll, @config.policy, block) {
+          @round is some(after)
+            and after.poll == before.poll
+            and after.phase is :fetching(wanted)
+            and wanted.has(block)
+        }
+      }
+  }
+
   // The voting stays open until it's over, and doesn't open again.
   claim if old @round is some(before) {
     (@round is some(after) and after.poll.id == before.poll.id and after.phase is :voting)
@@ -236,6 +250,18 @@ pub fn Node.receive(edit self, sender: LibraryId, take message: Message, now: Mo
     } else {
       after.poll == before.poll
     }
+  }
+
+  // While the node is fetching, it takes the agreed bytes for any block that isn't in dispute.
+  claim if old @round is some(round)
+      and round.phase is :fetching(_)
+      and message is :block_reply(request, bytes)
+      and request.poll == round.poll.id
+      and is_agreed(round.poll, @config.policy, request.block, digest_of(bytes)) {
+    @holdings.get(round.poll.item) is some(holding)
+      and (holding.disputes.has(request.block)
+        or (holding.blocks.get(request.block) is some(held)
+          and digest_of(held) == digest_of(bytes)))
   }
 
   claim is_truthful_reply(result, message, old @holdings)
