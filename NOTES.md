@@ -8,11 +8,21 @@
   would stop all repairs. So lost votes, like an unlucky sample, can make a divided item look
   settled. The quorum limits that risk, and a curator can reverse the repair.
 - **How is an edition known?** By each library's own catalog. A copy that's cataloged under the
-  wrong edition looks like damage if it's rare, and divides the poll if it's common.
+  wrong edition looks like damage if it's rare, and divides the poll if it's common. So even
+  `--decay 0` overwrites two sound blocks, until a curator reverses that. The alternative is to
+  dispute a copy that's outvoted at its first audit.
 - **What may a curator do?** Close a dispute, correct the catalog and reverse a repair. A curator
-  can't put in new bytes, since the spec lets only agreement between libraries do that.
+  can't put in new bytes, since the spec lets only agreement between libraries do that. So a block
+  that's damaged at too many libraries for a strong majority is disputed again and again, while its
+  sound copies decay too. `--decay 0.01 --revised 0` ends with 1,714 of 1,920 blocks damaged.
 - **May a library lie?** It may send wrong votes and blocks, but it can't use another's name: the
   network is trusted to say who sent a message.
+- **Should a repair that can't be fetched go to a curator?** It doesn't: the block waits for its
+  item's next poll, and the copy counts as audited. A poll only asks the first three backers who
+  voted, so three quick liars who vote right and send wrong blocks can keep it damaged, unreported.
+- **Should a poll seek out the libraries that hold its edition?** It doesn't: it samples all peers,
+  and those with another edition use up places. So among many libraries, a rare edition may go
+  unaudited even though a quorum holds it. The report lists it as neglected.
 
 ## Rules that must always hold
 1. My block is replaced only when enough different libraries, and a strong majority, agree on the

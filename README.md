@@ -46,10 +46,13 @@ The same options always give the same run, and `--seed` picks another. The first
     16    365   7        2        never
     15    40    11       2        day 324
 
-`votes` is how many of the peers who voted backed the repair. `split` is how many libraries held
-each version of the block, with the poller's first. Here library 5 had cataloged a second edition of
-item 15 as the first, so one of its blocks was taken for damage, until the curator reversed that.
-Items 5 and 16 each have an edition that too few libraries hold for it to be audited.
+`votes` is how many of the peers who voted backed the repair, and a repair `stands` unless it was
+reversed, even if its block has changed again. `split` is how many libraries held each version of
+the block, with the poller's first. An audit means that a copy was compared, not that it's sound.
+
+Here library 5 had cataloged a second edition of item 15 as the first, so one of its blocks was
+taken for damage, until the curator reversed that. Items 5 and 16 each have an edition that too few
+libraries hold for it to be audited.
 
 The command exits with 2 for a wrong option, with 1 if it can't print the report, and with 102 if
 it's refused memory. Nothing else limits a scenario's size. A million blocks, over all libraries,
@@ -59,7 +62,9 @@ and dispute takes about 1 KB more.
 ## How sure it is
 
 Two blocks count as the same if their SHA-256 digests are. The network is trusted to say who sent a
-message.
+message. Nothing is really saved to a disk: a crash is taken to lose only the poll in progress.
+An edition is whatever a library's catalog says, so the proofs don't stop a miscataloged copy from
+being repaired into another edition.
 
 **Proved of a node,** for any messages in any order, and crashes between any two of its steps:
 - Apart from decay and a curator's reversal, a block changes only to bytes that a quorum of peers
