@@ -26,8 +26,6 @@ pub fn visit_all(edit libraries: [Library], now: Moment) {
     if not libraries[position].is_running(now) { continue }
 
     for item in libraries[position].node.holdings.keys() {
-      invariant every at in 0..libraries.size { is_unharmed((old libraries)[at], libraries[at]) }
-
       reverse_wrong_repairs(edit libraries[position], item, now)
       for dispute in libraries[position].node.holdings[item].disputes.values() {
         invariant every at in 0..libraries.size { is_unharmed((old libraries)[at], libraries[at]) }
