@@ -167,6 +167,15 @@ test "an outvoted block is fetched from one backer after another, until the righ
   expect node.tick_at(9h).is_empty()
 }
 
+test "a block is repaired even if only the last of its backers sends it" {
+  var node = outvoted_node()
+  for hour in 1..=13 {
+    if recipients(node.tick_at(1h * hour)).has(4) { node.hear_block(request_for(1), "b") }
+  }
+
+  expect node.holds("ab")
+}
+
 // The hours, from `first` up to `end`, in which the node sends anything.
 fn Node.sending_hours(edit self, first: Int, end: Int) -> List<Int> {
   var hours = List<Int>()
