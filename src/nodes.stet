@@ -82,6 +82,12 @@ pub type Node {
         and after.ends_at == before.ends_at
     }
   }
+  // Only a tick counts as an attempt to ask.
+  claim every pub method except [tick] {
+    if @round is some(after) {
+      old @round is some(before) and after.attempt == before.attempt
+    }
+  }
   // Nothing that happens to a node loses the record of a repair.
   claim every pub method {
     every item, before in old @holdings {
@@ -149,6 +155,16 @@ spec fn is_request_of(poll: Poll, message: Message) -> Bool {
   }
 }
 
+// Each peer who voted for the agreed bytes is sent a request for the block.
+spec fn asks_every_backer(sent: [Envelope], poll: Poll, policy: Policy, block: Int) -> Bool {
+  message = Message.block_request(BlockRequest { poll: poll.id, item: poll.item, block })
+  every vote in poll.votes {
+    if vote.ballot.digests.get(block) is some(digest) and is_agreed(poll, policy, block, digest) {
+      sent.has(Envelope { sender: poll.id.poller, recipient: vote.voter, message })
+    }
+  }
+}
+
 pub fn Node.new(
   id: LibraryId,
   config: Config,
@@ -189,6 +205,22 @@ pub fn Node.tick(edit self, now: Moment, edit rng: Rng) -> List<Envelope> {
             and wanted.has(block)
         }
       }
+  }
+
+  // The node asks every backer before it gives up on a block: a fetch gets a second attempt, and
+  // each attempt after the first goes to all of them.
+  claim if old @round is some(before) and before.phase is :fetching(wanted) {
+    wanted.is_empty()
+      or (before.attempt >= 2 and now >= before.ends_at)
+      or (@round is some(after) and after.poll == before.poll and after.phase == before.phase)
+  }
+
+  claim if @round is some(after) and after.phase is :fetching(wanted) and after.attempt >= 2 {
+    old @round is some(before)
+      and before.phase == after.phase
+      and (before.attempt == after.attempt or every block, _ in wanted {
+        asks_every_backer(result, after.poll, @config.policy, block)
+      })
   }
 
   // The voting stays open until it's over, and doesn't open again.
@@ -262,6 +294,15 @@ pub fn Node.receive(edit self, sender: LibraryId, take message: Message, now: Mo
       and (holding.disputes.has(request.block)
         or (holding.blocks.get(request.block) is some(held)
           and digest_of(held) == digest_of(bytes)))
+  }
+
+  // No message makes the node stop fetching a block, unless it repairs that block.
+  claim if old @round is some(before) and before.phase is :fetching(wanted) {
+    item = before.poll.item
+    @round is some(after) and after.phase is :fetching(left) and every block, _ in wanted {
+      left.has(block)
+        or @holdings[item].blocks.get(block) != (old @holdings)[item].blocks.get(block)
+    }
   }
 
   claim is_truthful_reply(result, message, old @holdings)

@@ -176,6 +176,33 @@ test "a block is repaired even if only the last of its backers sends it" {
   expect node.holds("ab")
 }
 
+type Backers = Int where 3 <= it <= 12
+type Hours = Int where 1 <= it <= 30
+
+test "a node asks every backer while it can still take the block, however seldom it ticks" (
+  backers: Backers,
+  turn: Size,
+  gaps: List<Hours>,
+) {
+  wide = Config { ..config, sample_size: backers }
+  var node = Node(poller, wide, Roster(backers + 1), [holding_of("x")], start)
+  node.tick_at(0h)
+  node.hear_votes(List.filled_by(backers, index => index + 1), "a")
+
+  supplier = 1 + turn % backers
+  var hour = 0
+  for gap in gaps + [4, 4, 4] {
+    hour += gap
+    for envelope in node.tick_at(1h * hour) {
+      if Int(envelope.recipient) == supplier and envelope.message is :block_request(request) {
+        node.hear_block(request, "a")
+      }
+    }
+  }
+
+  expect node.holds("a")
+}
+
 // The hours, from `first` up to `end`, in which the node sends anything.
 fn Node.sending_hours(edit self, first: Int, end: Int) -> List<Int> {
   var hours = List<Int>()
