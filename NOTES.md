@@ -1,6 +1,9 @@
 # Notes
 
 ## Open questions about the spec
+- **What if a fetch's 12 hours are up before every backer has been asked?** That takes a node that
+  stalls for 8 hours without crashing, which no simulated one does. Rule 8 wins: the node asks them
+  all at its next tick, and waits 4 hours more.
 - **How many libraries are "enough", and what is a "strong majority"?** Both are settings. By
   default a repair takes 3 peers, who also hold 75% of the copies compared. The poller's own copy is
   one of those copies. The settings can't go below 2 peers or 51%.
@@ -18,8 +21,7 @@
 - **May a library lie?** It may send wrong votes and blocks, but it can't use another's name: the
   network is trusted to say who sent a message.
 - **Should a repair that can't be fetched go to a curator?** It doesn't: the block waits for its
-  item's next poll, and the copy counts as audited. A poll only asks the first three backers who
-  voted, so three quick liars who vote right and send wrong blocks can keep it damaged, unreported.
+  item's next poll, and the copy counts as audited.
 - **Should a poll seek out the libraries that hold its edition?** It doesn't: it samples all peers,
   and those with another edition use up places. So among many libraries, a rare edition may go
   unaudited even though a quorum holds it. The report lists it as neglected.
@@ -33,6 +35,7 @@
 5. The bytes that a repair replaces are never lost, and every repair can be reversed.
 6. A divided poll goes to a curator, and no poll changes that block until the curator is done.
 7. An item isn't called audited unless enough libraries compared it.
+8. Unless a crash or a ruling ends the poll, my node asks every backer before it gives up on a block.
 
 ## Other rules
 - A block is sound if a strong majority holds the poller's bytes. It's also sound if more than half
@@ -47,6 +50,8 @@
   than `--sample`.
 - Voting lasts until all who were invited have answered, or 12 hours. Fetching has 12 hours more.
   What's unanswered is asked again every 4 hours.
+- The first request for a block goes to the backer whose vote arrived first. Each later one goes to
+  all of its backers: from the lowest block up, and for each in the order that the votes arrived.
 - A crash loses the poll in progress and the messages that arrive in the outage, which lasts up to
   three days. All else is taken to be safely on disk after each of a node's steps.
 - A block has at most one open dispute at each library. Closing it hands the block back to the

@@ -21,9 +21,9 @@ The same options always give the same run, and `--seed` picks another. The first
     12 libraries, 20 items of 8 blocks, 365 days, seed 1
 
     Crashes   48 in all
-    Messages  85,613 sent, 8,600 lost, 3,933 repeated, 1,634 delayed
-    Votes     32,412 counted, 1,363 for other editions, 3,010 repeated, 1,665 too late, 0 uninvited
-    Polls     4,329 started, 4,219 conclusive
+    Messages  86,091 sent, 8,645 lost, 3,962 repeated, 1,644 delayed
+    Votes     32,415 counted, 1,371 for other editions, 3,033 repeated, 1,649 too late, 0 uninvited
+    Polls     4,329 started, 4,221 conclusive
     Blocks    142 struck by decay, 8 damaged at the end
     Repairs   134 made, 1 reversed
     Disputes  3 raised, 0 still open
@@ -37,7 +37,7 @@ The same options always give the same run, and `--seed` picks another. The first
     Disputes, open and then newest first (3 of 3)
     day  library  item  block  split  status
     30   5        15    4      1-5    closed on day 30
-    13   0        15    0      1-1-4  closed on day 30
+    13   0        15    0      1-4-1  closed on day 30
     10   5        15    0      1-1-4  closed on day 30
 
     Items longest without an audit (3 of 20)

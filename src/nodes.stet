@@ -422,11 +422,14 @@ fn Node.record_vote(edit self, take vote: Vote) -> Reception {
 }
 
 fn Node.end_phase_if_due(edit self, now: Moment) {
-  round = @round else return
+  edit round = @round else return
   if now < round.ends_at and round.is_waiting() { return }
 
   match round.phase {
     :voting => @close_poll(now)
+    // The ticks were so far apart that only the first backer has been asked.
+    :fetching(_) if round.is_waiting() and round.attempt < 2 =>
+      round.ends_at = now + resend_interval
     :fetching(_) => @round = none
   }
 }
@@ -466,18 +469,20 @@ fn Round.is_waiting(self) -> Bool {
   }
 }
 
-// Asks for all that the round is waiting for. Each attempt at a block tries the next of its
-// sources, since the last one may be down, or may have decayed since it voted.
+// Asks for all that the round is waiting for. After the first attempt at a block, all of its
+// backers are asked, since any of them may be down, or may have decayed since it voted.
 fn Round.requests(self) -> List<Envelope> {
   sender = @poll.id.poller
   match @phase {
     :voting => @poll.awaited().map(recipient => {
       Envelope { sender, recipient, message: :invitation(@poll.id, @poll.item) }
     })
-    :fetching(wanted) => wanted.map((block, sources) => {
-      recipient = sources[@attempt % sources.size]
+    // Removing a block that has arrived puts the rest out of order.
+    :fetching(wanted) => wanted.keys().sorted().flat_map(block => {
+      backers = wanted[block]
+      asked = if @attempt == 0 { backers[..1] } else { backers[..] }
       request = BlockRequest { poll: @poll.id, item: @poll.item, block }
-      Envelope { sender, recipient, message: :block_request(request) }
+      asked.map(recipient => Envelope { sender, recipient, message: :block_request(request) })
     })
   }
 }

@@ -153,7 +153,7 @@ fn outvoted_node() -> Node {
   node
 }
 
-test "an outvoted block is fetched from one backer after another, until the right bytes come" {
+test "an outvoted block is asked of one backer, and then of all, until the right bytes come" {
   var node = outvoted_node()
   expect node.tick_at(1h) == [
     Envelope { sender: poller, recipient: LibraryId(1), message: :block_request(request_for(1)) },
@@ -161,7 +161,7 @@ test "an outvoted block is fetched from one backer after another, until the righ
   node.hear_block(request_for(1), "z")
   expect node.holds("ax")
 
-  expect recipients(node.tick_at(5h)) == [2]
+  expect recipients(node.tick_at(5h)) == [1, 2, 3, 4]
   node.hear_block(request_for(1), "b")
   expect node.holds("ab")
   expect node.tick_at(9h).is_empty()
@@ -174,6 +174,42 @@ test "a block is repaired even if only the last of its backers sends it" {
   }
 
   expect node.holds("ab")
+}
+
+// Returns the block and the recipient of each request for a block, in the order that they're sent.
+fn Node.fetches_at(edit self, elapsed: Duration) -> List<(Int, Int)> {
+  var rng = random.new(1)
+  @tick(start + elapsed, edit rng).filter_map(envelope => {
+    :block_request(request) = envelope.message else return none
+    (request.block, Int(envelope.recipient))
+  })
+}
+
+test "requests go block by block, to each block's own backers in the order that they voted" {
+  var node =
+    Node(poller, Config { ..config, sample_size: 7 }, Roster(8), [holding_of("xyz")], start)
+  node.tick_at(0h)
+  node.hear_votes([5], "abC")
+  node.hear_votes([2, 7, 1, 6, 3, 4], "abc")
+  expect node.fetches_at(1h) == [(0, 5), (1, 5), (2, 2)]
+
+  node.hear_block(request_for(0), "a")
+  for elapsed in [5h, 9h] {
+    expect node.fetches_at(elapsed)
+      == [5, 2, 7, 1, 6, 3, 4].map(peer => (1, peer)) + [2, 7, 1, 6, 3, 4].map(peer => (2, peer))
+  }
+}
+
+test "a node that stalls past its deadline still asks the other backers, and gives them 4 hours" {
+  var node = outvoted_node()
+  node.tick_at(1h)
+  resumed = each(13h, 24h)
+  expect node.fetches_at(resumed) == [(1, 1), (1, 2), (1, 3), (1, 4)]
+
+  (wait, held) = each((4h - 1s, "ab"), (4h, "ax"))
+  expect node.fetches_at(resumed + wait).is_empty()
+  node.hear_block(request_for(1), "b")
+  expect node.holds(held)
 }
 
 type Backers = Int where 3 <= it <= 12
@@ -227,6 +263,7 @@ test "voting and fetching each last 12 hours" {
   node.tick_at(12h - 1s)
   node.hear_votes([1, 2, 3], "a")
   expect recipients(node.tick_at(12h)) == [1]
+  expect recipients(node.tick_at(16h)) == [1, 2, 3]
 
   (elapsed, held) = each((24h - 1s, "a"), (24h, "x"))
   node.tick_at(elapsed)
@@ -239,7 +276,8 @@ test "a node goes on asking for the blocks that haven't come" {
   node.hear_votes([1, 2, 3, 4], "ab")
   expect node.tick_at(1h).size == 2
   node.hear_block(request_for(0), "a")
-  expect node.tick_at(5h).map(envelope => envelope.message) == [:block_request(request_for(1))]
+  expect node.tick_at(5h).map(envelope => envelope.message)
+    == List.filled(4, Message.block_request(request_for(1)))
 }
 
 test "a block that was sent for another poll isn't taken" {
@@ -267,6 +305,7 @@ test "a vote that comes after the voting has closed doesn't count" {
 test "an agreement doesn't outlast its round" {
   var node = outvoted_node()
   node.tick_at(1h)
+  node.tick_at(5h)
   if each(true, false) { node.crash() } else { node.tick_at(each(13h, 24h)) }
   node.hear_block(request_for(1, poll: each(1, 2)), "b")
   expect node.holds("ax")
