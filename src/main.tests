@@ -69,6 +69,70 @@ test "the defaults give the report in README.md" with scenarios {
   })
 }
 
+test "a repair that a crash cut short is listed as owed" with scenarios {
+  with_tool(() => {
+    expected = """
+      6 libraries, 1 item of 1 block, 3 days, seed 3270
+
+      Crashes   1 in all
+      Messages  174 sent, 0 lost, 0 repeated, 0 delayed
+      Votes     68 counted, 0 for other editions, 0 repeated, 0 too late, 0 uninvited
+      Polls     16 started, 14 conclusive
+      Blocks    1 struck by decay, 1 damaged at the end
+      Repairs   0 made, 0 reversed
+      Disputes  0 raised, 0 still open
+
+      Repairs, reversed and then newest first: none
+
+      Repairs still owed, oldest first (1 of 1)
+      day  library  item  block
+      0    5        0     0
+
+      Disputes, open and then newest first: none
+
+      Items longest without an audit (1 of 1)
+      item  days  library  edition  last audit
+      0     2     5        1        day 0
+
+      """
+    faults = "--revised 0 --decay 0.05 --crash 0.1 --loss 0 --repeat 0 --delay 0"
+    expect run_command("--seed 3270 --libraries 6 --items 1 --blocks 1 --days 3 {faults}")
+      == CommandResult { stdout: expected }
+  })
+}
+
+test "a repair that couldn't be fetched is still owed after later polls" with scenarios {
+  with_tool(() => {
+    expected = """
+      5 libraries, 1 item of 1 block, 4 days, seed 282
+
+      Crashes   0 in all
+      Messages  284 sent, 155 lost, 0 repeated, 0 delayed
+      Votes     40 counted, 0 for other editions, 0 repeated, 0 too late, 0 uninvited
+      Polls     20 started, 4 conclusive
+      Blocks    1 struck by decay, 1 damaged at the end
+      Repairs   0 made, 0 reversed
+      Disputes  0 raised, 0 still open
+
+      Repairs, reversed and then newest first: none
+
+      Repairs still owed, oldest first (1 of 1)
+      day  library  item  block
+      0    4        0     0
+
+      Disputes, open and then newest first: none
+
+      Items longest without an audit (1 of 1)
+      item  days  library  edition  last audit
+      0     4     1        1        never
+
+      """
+    faults = "--revised 0 --decay 0.05 --crash 0 --loss 0.55 --repeat 0 --delay 0"
+    expect run_command("--seed 282 --libraries 5 --items 1 --blocks 1 --days 4 {faults}")
+      == CommandResult { stdout: expected }
+  })
+}
+
 test "a report that can't be printed is a failure" with scenarios {
   with_tool(() => {
     tool = start_command("--days 1")
