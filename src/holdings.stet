@@ -1,7 +1,9 @@
 // A library's copy of one item, and its history. Only this module changes a block.
 import ./names { Digest, Edition, ItemId, LibraryId, PollId, digest_of }
 import ./polls { Ballot, Poll }
-import ./verdicts { Policy, camps, holders, is_agreed, is_divided, is_short_of_votes, judge }
+import ./verdicts {
+  Policy, camps, holders, is_agreed, is_divided, is_short_of_votes, is_sound, judge,
+}
 
 pub data Repair {
   at: Moment,
@@ -36,8 +38,9 @@ pub type Holding {
   pub readonly edition: Edition,
   pub readonly blocks: List<List<u8>>,
   pub readonly repairs: List<Repair> = [],
+  pub readonly owed: Map<Int, Moment> = Map(),  // since when each block has been owed a repair
   pub readonly reversals: Map<Int, Reversal> = Map(),  // by position in `repairs`
-  pub readonly disputes: Map<Int, Dispute> = Map(),    // the open ones, by block
+  pub readonly disputes: Map<Int, Dispute> = Map(),  // the open ones, by block
   pub readonly closed_disputes: List<ClosedDispute> = [],
   pub readonly last_audit: Moment? = none,
 }
@@ -49,6 +52,8 @@ pub type Holding {
   claim every method except [reverse_repair] { @reversals == old @reversals }
   // Only an audit makes a copy count as audited, and only recataloging takes that away.
   claim every method except [audit, recatalog] { @last_audit == old @last_audit }
+  // A block that's waiting for a curator isn't owed a repair.
+  claim every block, _ in @owed { 0 <= block < @blocks.size and not @disputes.has(block) }
   // A curator names a dispute by its block.
   claim every block, dispute in @disputes { dispute.block == block }
   // A dispute stays open, just as it was raised, until it's closed by name.
@@ -62,7 +67,7 @@ pub spec fn is_prefix<T: Exact + Equal>(start: [T], whole: [T]) -> Bool {
 }
 
 pub fn Holding.new(item: ItemId, edition: Edition, take blocks: List<List<u8>>) -> Holding {
-  claim result.last_audit is none
+  claim result.last_audit is none and result.owed.is_empty()
 
   Holding { item, edition, blocks }
 }
@@ -96,8 +101,8 @@ pub spec fn is_audit_of(holding: Holding, poll: Poll, policy: Policy) -> Bool {
     }
 }
 
-// What a finished poll does to a copy: it's an audit if it had the votes, and its divided blocks,
-// and no others, go to the curator.
+// What a finished poll does to a copy: it's an audit if it had the votes, its divided blocks, and
+// no others, go to the curator, and what's owed is brought up to date.
 pub spec fn is_acted_on(
   before: Holding,
   after: Holding,
@@ -110,7 +115,8 @@ pub spec fn is_acted_on(
     and every block in 0..before.blocks.size {
       own = digest_of(before.blocks[block])
       after.disputes.has(block)
-        == (before.disputes.has(block) or is_divided(poll, policy, block, own))
+          == (before.disputes.has(block) or is_divided(poll, policy, block, own))
+        and after.owed.get(block) == owed_after(before, poll, policy, block, now)
     }
 }
 
@@ -119,6 +125,20 @@ pub spec fn needs_repair(holding: Holding, poll: Poll, policy: Policy, block: In
   not holding.disputes.has(block) and any other: Digest {
     other != digest_of(holding.blocks[block]) and is_agreed(poll, policy, block, other)
   }
+}
+
+// Since when the block is owed a repair, if it is, once the poll has been acted on.
+spec fn owed_after(
+  before: Holding,
+  poll: Poll,
+  policy: Policy,
+  block: Int,
+  now: Moment,
+) -> Moment? {
+  own = digest_of(before.blocks[block])
+  if is_sound(poll, policy, block, own) or is_divided(poll, policy, block, own) { return none }
+  if before.owed.get(block) is some(since) { return since }
+  if needs_repair(before, poll, policy, block) { now } else { none }
 }
 
 // Acts on a finished poll: raises a dispute for each divided block, and lists the outvoted ones.

@@ -94,6 +94,20 @@ pub type Node {
       @holdings.get(item) is some(after) and is_prefix(before.repairs, after.repairs)
     }
   }
+  // An agreed repair is never forgotten. Its block is owed while it's being fetched, and apart from
+  // a poll's verdict or a ruling, only repairing it ends that.
+  claim if @round is some(round) and round.phase is :fetching(wanted) {
+    @holdings.get(round.poll.item) is some(holding)
+      and every block, _ in wanted { holding.owed.has(block) }
+  }
+  claim every pub method except [tick, apply_ruling] {
+    every item, before in old @holdings {
+      @holdings.get(item) is some(after) and every block in 0..before.blocks.size {
+        after.owed.get(block)
+          == if is_repaired(before, after, block) { none } else { before.owed.get(block) }
+      }
+    }
+  }
   // Only a curator closes a dispute, reverses a repair or changes the catalog.
   claim every pub method except [apply_ruling] {
     every item, before in old @holdings {
@@ -139,6 +153,12 @@ spec fn changes_are_agreed(before: Holding, after: Holding, round: Round?, polic
         and repair.block == block
         and repair.replaced == before.blocks[block])
   }
+}
+
+spec fn is_repaired(before: Holding, after: Holding, block: Int) -> Bool {
+  after.repairs.get(before.repairs.size) is some(repair)
+    and repair.block == block
+    and after.blocks.get(block) != before.blocks.get(block)
 }
 
 // The round's votes are ready to be judged: all who were invited have answered, or time is up.
@@ -341,6 +361,10 @@ spec fn is_carried_out(ruling: Ruling, before: Holding, after: Holding, now: Mom
   edition = if ruling is :recatalog(corrected) { corrected } else { before.edition }
   after.edition == edition
     and after.last_audit == (if edition == before.edition { before.last_audit } else { none })
+    and every block in 0..before.blocks.size {
+      is_released = edition != before.edition or after.disputes.has(block)
+      after.owed.get(block) == if is_released { none } else { before.owed.get(block) }
+    }
     and if ruling is :reverse_repair(index) {
       is_reversed(before, after, index, now)
     } else {

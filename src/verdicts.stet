@@ -46,6 +46,12 @@ spec fn is_dissent_random(poll: Poll, block: Int, own: Digest) -> Bool {
     and every other: Digest { other == own or support(poll, block, other) <= 1 }
 }
 
+// Enough peers voted, and they bear out the poller's bytes.
+pub spec fn is_sound(poll: Poll, policy: Policy, block: Int, own: Digest) -> Bool {
+  poll.votes.size >= policy.quorum
+    and (has_strong_majority(poll, policy, block, own, own) or is_dissent_random(poll, block, own))
+}
+
 // The spec's condition for a dispute.
 pub spec fn is_divided(poll: Poll, policy: Policy, block: Int, own: Digest) -> Bool {
   poll.votes.size >= policy.quorum
@@ -99,10 +105,7 @@ pub fn judge(poll: Poll, policy: Policy, block: Int, own: Digest) -> Verdict {
     if other != own and is_agreed(poll, policy, block, other) { result == :outvoted(other) }
   }
 
-  claim if result is :sound {
-    has_strong_majority(poll, policy, block, own, own) or is_dissent_random(poll, block, own)
-  }
-
+  claim (result is :sound) == is_sound(poll, policy, block, own)
   claim (result is :divided) == is_divided(poll, policy, block, own)
 
   // Whatever the policy, a tie or a minority never overrules the other copies.
