@@ -20,8 +20,6 @@
   sound copies decay too. `--decay 0.01 --revised 0` ends with 1,714 of 1,920 blocks damaged.
 - **May a library lie?** It may send wrong votes and blocks, but it can't use another's name: the
   network is trusted to say who sent a message.
-- **Should a repair that can't be fetched go to a curator?** It doesn't: the block waits for its
-  item's next poll, and the copy counts as audited.
 - **Should a poll seek out the libraries that hold its edition?** It doesn't: it samples all peers,
   and those with another edition use up places. So among many libraries, a rare edition may go
   unaudited even though a quorum holds it. The report lists it as neglected.
@@ -36,6 +34,10 @@
 6. A divided poll goes to a curator, and no poll changes that block until the curator is done.
 7. An item isn't called audited unless enough libraries compared it.
 8. Unless a crash or a ruling ends the poll, my node asks every backer before it gives up on a block.
+9. An agreed repair is never forgotten. It's owed from the moment that a poll starts to fetch the
+   block, through crashes and later polls, until the block is repaired, is found sound or goes into
+   dispute, or the copy is recataloged as another edition.
+10. Being owed never changes a block. That takes the agreement of the poll in progress.
 
 ## Other rules
 - A block is sound if a strong majority holds the poller's bytes. It's also sound if more than half
@@ -52,6 +54,10 @@
   What's unanswered is asked again every 4 hours.
 - The first request for a block goes to the backer whose vote arrived first. Each later one goes to
   all of its backers: from the lowest block up, and for each in the order that the votes arrived.
+- A block is owed once, and keeps its first day if later polls outvote it again. Owing raises no
+  dispute. A poll that finds it sound ends that, even if another block was short of votes.
+- The report lists the owed repairs by day, library, item and block. They include a fetch that's
+  under way when the run ends.
 - A crash loses the poll in progress and the messages that arrive in the outage, which lasts up to
   three days. All else is taken to be safely on disk after each of a node's steps.
 - A block has at most one open dispute at each library. Closing it hands the block back to the

@@ -34,6 +34,8 @@ The same options always give the same run, and `--seed` picks another. The first
     362  4        1     1      8 of 8  stands
     359  1        13    0      8 of 8  stands
 
+    Repairs still owed, oldest first: none
+
     Disputes, open and then newest first (3 of 3)
     day  library  item  block  split  status
     30   5        15    4      1-5    closed on day 30
@@ -49,6 +51,8 @@ The same options always give the same run, and `--seed` picks another. The first
 `votes` is how many of the peers who voted backed the repair, and a repair `stands` unless it was
 reversed, even if its block has changed again. `split` is how many libraries held each version of
 the block, with the poller's first. An audit means that a copy was compared, not that it's sound.
+A repair is owed from the day that a poll agrees on it, until the block is repaired, is found sound
+or goes into dispute, or its copy is recataloged as another edition.
 
 Here library 5 had cataloged a second edition of item 15 as the first, so one of its blocks was
 taken for damage, until the curator reversed that. Items 5 and 16 each have an edition that too few

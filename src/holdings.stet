@@ -141,7 +141,8 @@ spec fn owed_after(
   if needs_repair(before, poll, policy, block) { now } else { none }
 }
 
-// Acts on a finished poll: raises a dispute for each divided block, and lists the outvoted ones.
+// Acts on a finished poll: raises a dispute for each divided block, and lists the outvoted ones,
+// which are owed their repairs from now on.
 pub fn Holding.audit(edit self, poll: Poll, policy: Policy, now: Moment) -> Findings {
   require @is_subject_of(poll)
 
@@ -172,14 +173,16 @@ pub fn Holding.audit(edit self, poll: Poll, policy: Policy, now: Moment) -> Find
 
     own = digest_of(@blocks[block])
     match judge(poll, policy, block, own) {
-      :sound => {}
+      :sound => @owed.swap_remove(block)
       :too_few => findings.is_conclusive = false
       :outvoted(_) | :divided if @disputes.has(block) => {}
-      :outvoted(winner) => findings.wanted[block] = holders(poll, block, winner)
-      :divided => @disputes[block] = Dispute {
-        raised_at: now,
-        block,
-        camps: camps(poll, block, own),
+      :outvoted(winner) => {
+        findings.wanted[block] = holders(poll, block, winner)
+        if not @owed.has(block) { @owed[block] = now }
+      }
+      :divided => {
+        @disputes[block] = Dispute { raised_at: now, block, camps: camps(poll, block, own) }
+        @owed.swap_remove(block)
       }
     }
   }
@@ -227,6 +230,7 @@ pub fn Holding.repair(
   if judge(poll, policy, block, own) != :outvoted(digest) { return false }
 
   replaced = replace(edit @blocks[block], bytes)
+  @owed.swap_remove(block)
   @repairs.push(Repair {
     at: now,
     poll: poll.id,
@@ -272,6 +276,7 @@ pub fn Holding.reverse_repair(edit self, index: Int, now: Moment) -> Bool {
 
   displaced = replace(edit @blocks[repair.block], repair.replaced)
   @reversals[index] = Reversal { at: now, displaced }
+  @owed.swap_remove(repair.block)
   if not @disputes.has(repair.block) {
     @disputes[repair.block] = Dispute { raised_at: now, block: repair.block, camps: repair.camps }
   }
@@ -298,13 +303,17 @@ pub fn Holding.close_dispute(edit self, block: Int, now: Moment) -> Bool {
   true
 }
 
-// Earlier audits compared the copy with the wrong edition, so they no longer count.
+// Earlier audits compared the copy with the wrong edition, so they no longer count, and nor do the
+// repairs that they agreed on.
 pub fn Holding.recatalog(edit self, edition: Edition) {
   claim @edition == edition
   claim @last_audit == if edition == old @edition { old @last_audit } else { none }
 
-  if edition != @edition { @last_audit = none }
+  if edition == @edition { return }
+
   @edition = edition
+  @last_audit = none
+  @owed.clear()
 }
 
 // Flips bits as a failing disk does, leaving no record. This is for the simulation.

@@ -69,6 +69,14 @@ test "a poll that leaves any block short of votes isn't an audit" {
   expect holding == holding_of("ax")
 }
 
+test "a poll that isn't an audit still settles what's owed for the blocks that had the votes" {
+  policy = Policy { quorum: 4, majority: 60 }
+  var holding = holding_of("abc")
+  _ = holding.audit(poll_of(["ABc", "ABc", "ABc", "ABc"]), policy, start)
+  expect not holding.audit(poll_of(["aBC", "aBC", "aBC", "axC"]), policy, start + 1h).is_conclusive
+  expect holding.owed == Map.of_pairs([(1, start), (2, start + 1h)])
+}
+
 test "a disputed block waits for its curator, whatever later polls say" {
   var holding = holding_of("a")
   divided = poll_of(["a", "b", "b"])

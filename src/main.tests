@@ -20,6 +20,8 @@ test "a library with no peers polls, but audits nothing" with scenarios {
 
       Repairs, reversed and then newest first: none
 
+      Repairs still owed, oldest first: none
+
       Disputes, open and then newest first: none
 
       Items longest without an audit (1 of 1)
@@ -52,6 +54,8 @@ test "the defaults give the report in README.md" with scenarios {
       362  4        1     1      8 of 8  stands
       359  1        13    0      8 of 8  stands
 
+      Repairs still owed, oldest first: none
+
       Disputes, open and then newest first (3 of 3)
       day  library  item  block  split  status
       30   5        15    4      1-5    closed on day 30
@@ -66,6 +70,110 @@ test "the defaults give the report in README.md" with scenarios {
 
       """
     expect run_command("--rows 3") == CommandResult { stdout: expected }
+  })
+}
+
+test "a repair is made though its first three backers can't be reached" with scenarios {
+  with_tool(() => {
+    expected = """
+      6 libraries, 2 items of 1 block, 2 days, seed 238
+
+      Crashes   0 in all
+      Messages  200 sent, 71 lost, 0 repeated, 0 delayed
+      Votes     44 counted, 0 for other editions, 0 repeated, 0 too late, 0 uninvited
+      Polls     12 started, 10 conclusive
+      Blocks    1 struck by decay, 0 damaged at the end
+      Repairs   1 made, 0 reversed
+      Disputes  0 raised, 0 still open
+
+      Repairs, reversed and then newest first (1 of 1)
+      day  library  item  block  votes   status
+      0    1        1     0      5 of 5  stands
+
+      Repairs still owed, oldest first: none
+
+      Disputes, open and then newest first: none
+
+      Items longest without an audit (2 of 2)
+      item  days  library  edition  last audit
+      0     2     4        1        never
+      1     1     0        1        day 0
+
+      """
+    faults = "--revised 0 --decay 0.05 --crash 0 --loss 0.4 --repeat 0 --delay 0"
+    expect run_command("--seed 238 --libraries 6 --items 2 --blocks 1 --days 2 {faults}")
+      == CommandResult { stdout: expected }
+  })
+}
+
+test "a block that comes at the first request is only asked for once" with scenarios {
+  with_tool(() => {
+    expected = """
+      6 libraries, 1 item of 2 blocks, 3 days, seed 4
+
+      Crashes   0 in all
+      Messages  184 sent, 0 lost, 0 repeated, 0 delayed
+      Votes     87 counted, 0 for other editions, 0 repeated, 0 too late, 0 uninvited
+      Polls     18 started, 17 conclusive
+      Blocks    2 struck by decay, 0 damaged at the end
+      Repairs   2 made, 0 reversed
+      Disputes  0 raised, 0 still open
+
+      Repairs, reversed and then newest first (2 of 2)
+      day  library  item  block  votes   status
+      1    0        0     1      5 of 5  stands
+      0    1        0     0      5 of 5  stands
+
+      Repairs still owed, oldest first: none
+
+      Disputes, open and then newest first: none
+
+      Items longest without an audit (1 of 1)
+      item  days  library  edition  last audit
+      0     0     0        1        day 2
+
+      """
+    faults = "--revised 0 --decay 0.05 --crash 0 --loss 0 --repeat 0 --delay 0"
+    expect run_command("--seed 4 --libraries 6 --items 1 --blocks 2 --days 3 {faults}")
+      == CommandResult { stdout: expected }
+  })
+}
+
+test "fetches that are under way at the end are listed as owed" with scenarios {
+  with_tool(() => {
+    expected = """
+      12 libraries, 1 item of 20 blocks, 1 day, seed 14
+
+      Crashes   0 in all
+      Messages  206 sent, 0 lost, 0 repeated, 0 delayed
+      Votes     96 counted, 0 for other editions, 0 repeated, 0 too late, 0 uninvited
+      Polls     12 started, 12 conclusive
+      Blocks    9 struck by decay, 4 damaged at the end
+      Repairs   5 made, 0 reversed
+      Disputes  0 raised, 0 still open
+
+      Repairs, reversed and then newest first (3 of 5)
+      day  library  item  block  votes   status
+      0    1        0     1      8 of 8  stands
+      0    7        0     13     8 of 8  stands
+      0    7        0     6      8 of 8  stands
+
+      Repairs still owed, oldest first (3 of 4)
+      day  library  item  block
+      0    3        0     10
+      0    4        0     15
+      0    4        0     18
+
+      Disputes, open and then newest first: none
+
+      Items longest without an audit (1 of 1)
+      item  days  library  edition  last audit
+      0     0     9        1        day 0
+
+      """
+    faults = "--revised 0 --decay 0.04 --crash 0 --loss 0 --repeat 0 --delay 0"
+    expect run_command("--seed 14 --libraries 12 --items 1 --blocks 20 --days 1 --rows 3 {faults}")
+      == CommandResult { stdout: expected }
   })
 }
 

@@ -15,6 +15,7 @@ pub fn report(world: World, max_rows: Size) -> Text {
     heading,
     summary(world),
     repair_list(world, max_rows),
+    owed_list(world, max_rows),
     dispute_list(world, max_rows),
     neglect_list(world, max_rows),
   ].join("\n")
@@ -69,9 +70,14 @@ fn summary_row(title: Str, counts: [(Int, Str)]) -> List<Text> {
 }
 
 // A line of a list. Those with the lowest ranks are shown.
-type Row { rank: (Int, Int), cells: List<Text> }
+type Row<Rank> { rank: Rank, cells: List<Text> }
 
-fn format_list(title: Str, headings: List<Text>, take rows: List<Row>, max_rows: Size) -> Text {
+fn format_list<Rank: Ordered + Plain>(
+  title: Str,
+  headings: List<Text>,
+  take rows: List<Row<Rank>>,
+  max_rows: Size,
+) -> Text {
   if rows.is_empty() { return "{title}: none\n" }
 
   rows.sort_by(row => row.rank)
@@ -84,7 +90,7 @@ fn format_list(title: Str, headings: List<Text>, take rows: List<Row>, max_rows:
 fn day_of(moment: Moment) -> Int { whole_days(moment - start) }
 
 fn repair_list(world: World, max_rows: Size) -> Text {
-  var rows = List<Row>()
+  var rows = List<Row<(Int, Int)>>()
   for library in world.libraries {
     for item, holding in library.node.holdings {
       for index, repair in holding.repairs {
@@ -117,8 +123,27 @@ fn repair_list(world: World, max_rows: Size) -> Text {
   )
 }
 
+fn owed_list(world: World, max_rows: Size) -> Text {
+  var rows = List<Row<[Int; 4]>>()
+  for library in world.libraries {
+    for item, holding in library.node.holdings {
+      for block, since in holding.owed {
+        numbers = [day_of(since), Int(library.node.id), Int(item), block]
+        rows.push(Row { rank: numbers, cells: numbers.map(number => "{number}") })
+      }
+    }
+  }
+
+  format_list(
+    "Repairs still owed, oldest first",
+    ["day", "library", "item", "block"],
+    rows,
+    max_rows,
+  )
+}
+
 fn dispute_list(world: World, max_rows: Size) -> Text {
-  var rows = List<Row>()
+  var rows = List<Row<(Int, Int)>>()
   for library in world.libraries {
     id = library.node.id
     for item, holding in library.node.holdings {
@@ -137,7 +162,12 @@ fn dispute_list(world: World, max_rows: Size) -> Text {
   )
 }
 
-fn dispute_row(library: LibraryId, item: ItemId, dispute: Dispute, closed_at: Moment?) -> Row {
+fn dispute_row(
+  library: LibraryId,
+  item: ItemId,
+  dispute: Dispute,
+  closed_at: Moment?,
+) -> Row<(Int, Int)> {
   day = day_of(dispute.raised_at)
   split = dispute.camps.map(camp => "{camp.size}").join("-")
   status = if closed_at is some(moment) { "closed on day {day_of(moment)}" } else { "open" }

@@ -58,6 +58,17 @@ test "every repair is listed, reversed and then newest first" {
   }
 }
 
+test "every owed repair is listed, by its day and then its library, item and block" {
+  world = run(Scenario { days: 40, items: 12, blocks: 12, decay: 0.005, loss: 0.6 })
+  rows = rows_of(owed_list(world, 1000))
+  expect 10 < rows.size == world.total(holding => holding.owed.size)
+  expect Set.of(rows).size == rows.size
+  expect rows.map(row => row.map(word => number(word))).is_sorted()
+  for row in rows {
+    expect day_of(world.holding_at(row[1], row[2]).owed[number(row[3])]) == number(row[0])
+  }
+}
+
 test "every dispute is listed, open and then newest first" {
   world = run(eventful)
   rows = rows_of(dispute_list(world, 1000))
