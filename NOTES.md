@@ -4,25 +4,6 @@
 - **What if a fetch's 12 hours are up before every backer has been asked?** That takes a node that
   stalls for 8 hours without crashing, which no simulated one does. Rule 8 wins: the node asks them
   all at its next tick, and waits 4 hours more.
-- **How many libraries are "enough", and what is a "strong majority"?** Both are settings. By
-  default a repair takes 3 peers, who also hold 75% of the copies compared. The poller's own copy is
-  one of those copies. The settings can't go below 2 peers or 51%.
-- **Does a peer that never answers count against a repair?** No, or a few libraries that are down
-  would stop all repairs. So lost votes, like an unlucky sample, can make a divided item look
-  settled. The quorum limits that risk, and a curator can reverse the repair.
-- **How is an edition known?** By each library's own catalog. A copy that's cataloged under the
-  wrong edition looks like damage if it's rare, and divides the poll if it's common. So even
-  `--decay 0` overwrites two sound blocks, until a curator reverses that. The alternative is to
-  dispute a copy that's outvoted at its first audit.
-- **What may a curator do?** Close a dispute, correct the catalog and reverse a repair. A curator
-  can't put in new bytes, since the spec lets only agreement between libraries do that. So a block
-  that's damaged at too many libraries for a strong majority is disputed again and again, while its
-  sound copies decay too. `--decay 0.01 --revised 0` ends with 1,714 of 1,920 blocks damaged.
-- **May a library lie?** It may send wrong votes and blocks, but it can't use another's name: the
-  network is trusted to say who sent a message.
-- **Should a poll seek out the libraries that hold its edition?** It doesn't: it samples all peers,
-  and those with another edition use up places. So among many libraries, a rare edition may go
-  unaudited even though a quorum holds it. The report lists it as neglected.
 
 ## Rules that must always hold
 1. My block is replaced only when enough different libraries, and a strong majority, agree on the
@@ -40,6 +21,13 @@
 10. Being owed never changes a block. That takes the agreement of the poll in progress.
 
 ## Other rules
+- By default a repair takes 3 peers, who also hold 75% of the copies compared. The poller's own copy
+  is one of those copies. The settings can't go below 2 peers or 51%.
+- A silent peer doesn't count against a repair.
+- A library's own catalog says what its edition is. A copy that's outvoted at its first audit is
+  repaired like any other.
+- A curator may close a dispute, correct the catalog and reverse a repair, but can't put in new bytes.
+- A library may send wrong votes and blocks, but it can't lie about its name.
 - A block is sound if a strong majority holds the poller's bytes. It's also sound if more than half
   do and no two other copies match each other, since that's their random damage.
 - A poll is an audit of the poller's copy alone, and only if no block was short of votes. It's an
@@ -48,8 +36,14 @@
 - The poller's own copy counts against a repair, so `--majority 100` turns every would-be repair
   into a dispute.
 - A library's first vote in a poll stands. A copy with another number of blocks is another edition.
-- A node runs one poll at a time, and its items take turns. It invites every peer if it has fewer
-  than `--sample`.
+- A node runs one poll at a time, and its items take turns. It invites `--sample` peers at first, or
+  every peer if it has fewer.
+- If voting ends with fewer counted votes than the quorum, and an invited peer's answer was for
+  another edition, that library's later polls about that item invite twice as many peers as this one
+  did, or every peer. This can repeat. Nothing else widens a poll: not silence alone, a late or
+  repeated vote, or a poll that a crash or a ruling cut short.
+- The wider number survives crashes and successful audits. It goes back to `--sample` only when the
+  copy is recataloged as another edition. A wider poll draws its peers as a larger `--sample` would.
 - Voting lasts until all who were invited have answered, or 12 hours. Fetching has 12 hours more.
   What's unanswered is asked again every 4 hours.
 - The first request for a block goes to the backer whose vote arrived first. Each later one goes to

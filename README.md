@@ -58,6 +58,10 @@ Here library 5 had cataloged a second edition of item 15 as the first, so one of
 taken for damage, until the curator reversed that. Items 5 and 16 each have an edition that too few
 libraries hold for it to be audited.
 
+Lost votes can make a divided item look settled, since a silent peer doesn't count against a repair.
+And a block that's damaged at too many libraries can't be repaired: no bytes have a strong majority,
+and a curator can't put in new ones.
+
 The command exits with 2 for a wrong option, with 1 if it can't print the report, and with 102 if
 it's refused memory. Nothing else limits a scenario's size. A million blocks, over all libraries,
 take about 130 MB in items of 8 blocks, and about 400 MB in tiny or huge items. Each library, repair
