@@ -3,7 +3,8 @@
 Libraries that collect the same journals can't assume that any copy is the master. So each one's
 node polls a sample of its peers about an item, and compares it block by block with the copies of
 the same edition. A strong majority for other bytes repairs a block, and a close result goes to a
-curator. Every repair can be reversed.
+curator. Every repair can be reversed. If other editions leave a poll short of votes, the item's
+later polls invite twice as many peers.
 
 This project has the rules that a node follows, and a command that runs many nodes through decay,
 crashes and an unreliable network.
@@ -21,18 +22,18 @@ The same options always give the same run, and `--seed` picks another. The first
     12 libraries, 20 items of 8 blocks, 365 days, seed 1
 
     Crashes   48 in all
-    Messages  86,091 sent, 8,645 lost, 3,962 repeated, 1,644 delayed
-    Votes     32,415 counted, 1,371 for other editions, 3,033 repeated, 1,649 too late, 0 uninvited
-    Polls     4,329 started, 4,221 conclusive
-    Blocks    142 struck by decay, 8 damaged at the end
-    Repairs   134 made, 1 reversed
+    Messages  86,809 sent, 8,701 lost, 3,994 repeated, 1,655 delayed
+    Votes     32,342 counted, 1,596 for other editions, 3,080 repeated, 1,639 too late, 0 uninvited
+    Polls     4,322 started, 4,256 conclusive
+    Blocks    142 struck by decay, 7 damaged at the end
+    Repairs   135 made, 1 reversed
     Disputes  3 raised, 0 still open
 
-    Repairs, reversed and then newest first (3 of 134)
+    Repairs, reversed and then newest first (3 of 135)
     day  library  item  block  votes   status
     10   5        15    4      5 of 5  reversed on day 30
-    362  4        1     1      8 of 8  stands
-    359  1        13    0      8 of 8  stands
+    358  8        5     6      8 of 8  stands
+    357  3        18    5      8 of 8  stands
 
     Repairs still owed, oldest first: none
 
@@ -46,7 +47,7 @@ The same options always give the same run, and `--seed` picks another. The first
     item  days  library  edition  last audit
     5     365   1        2        never
     16    365   7        2        never
-    15    40    11       2        day 324
+    19    21    7        1        day 343
 
 `votes` is how many of the peers who voted backed the repair, and a repair `stands` unless it was
 reversed, even if its block has changed again. `split` is how many libraries held each version of

@@ -43,6 +43,7 @@ pub type Holding {
   pub readonly disputes: Map<Int, Dispute> = Map(),  // the open ones, by block
   pub readonly closed_disputes: List<ClosedDispute> = [],
   pub readonly last_audit: Moment? = none,
+  pub readonly wider_sample: Size? = none,  // how many peers to invite, once the usual were too few
 }
   claim every repair in @repairs { 0 <= repair.block < @blocks.size }
   // A repair, and the bytes that it replaced, stay on record for good.
@@ -67,7 +68,7 @@ pub spec fn is_prefix<T: Exact + Equal>(start: [T], whole: [T]) -> Bool {
 }
 
 pub fn Holding.new(item: ItemId, edition: Edition, take blocks: List<List<u8>>) -> Holding {
-  claim result.last_audit is none and result.owed.is_empty()
+  claim result.last_audit is none and result.owed.is_empty() and result.wider_sample is none
 
   Holding { item, edition, blocks }
 }
@@ -102,7 +103,7 @@ pub spec fn is_audit_of(holding: Holding, poll: Poll, policy: Policy) -> Bool {
 }
 
 // What a finished poll does to a copy: it's an audit if it had the votes, its divided blocks, and
-// no others, go to the curator, and what's owed is brought up to date.
+// no others, go to the curator, what's owed is brought up to date, and later polls may widen.
 pub spec fn is_acted_on(
   before: Holding,
   after: Holding,
@@ -112,6 +113,11 @@ pub spec fn is_acted_on(
 ) -> Bool {
   after.last_audit
       == (if is_audit_of(before, poll, policy) { some(now) } else { before.last_audit })
+    and (if poll.votes.size < policy.quorum and poll.has_heard_other_edition() {
+      after.wider_sample is some(size) and size == 2 * poll.invited.size
+    } else {
+      after.wider_sample == before.wider_sample
+    })
     and every block in 0..before.blocks.size {
       own = digest_of(before.blocks[block])
       after.disputes.has(block)
@@ -188,6 +194,10 @@ pub fn Holding.audit(edit self, poll: Poll, policy: Policy, now: Moment) -> Find
   }
 
   if findings.is_conclusive { @last_audit = now }
+  if poll.votes.size < policy.quorum and poll.has_heard_other_edition() {
+    @wider_sample = 2 * poll.invited.size
+  }
+
   findings
 }
 
@@ -303,8 +313,7 @@ pub fn Holding.close_dispute(edit self, block: Int, now: Moment) -> Bool {
   true
 }
 
-// Earlier audits compared the copy with the wrong edition, so they no longer count, and nor do the
-// repairs that they agreed on.
+// Earlier polls were about the wrong edition, so what they found no longer counts.
 pub fn Holding.recatalog(edit self, edition: Edition) {
   claim @edition == edition
   claim @last_audit == if edition == old @edition { old @last_audit } else { none }
@@ -314,6 +323,7 @@ pub fn Holding.recatalog(edit self, edition: Edition) {
   @edition = edition
   @last_audit = none
   @owed.clear()
+  @wider_sample = none
 }
 
 // Flips bits as a failing disk does, leaving no record. This is for the simulation.

@@ -41,18 +41,18 @@ test "the defaults give the report in README.md" with scenarios {
       12 libraries, 20 items of 8 blocks, 365 days, seed 1
 
       Crashes   48 in all
-      Messages  86,091 sent, 8,645 lost, 3,962 repeated, 1,644 delayed
-      Votes     32,415 counted, 1,371 for other editions, 3,033 repeated, 1,649 too late, 0 uninvited
-      Polls     4,329 started, 4,221 conclusive
-      Blocks    142 struck by decay, 8 damaged at the end
-      Repairs   134 made, 1 reversed
+      Messages  86,809 sent, 8,701 lost, 3,994 repeated, 1,655 delayed
+      Votes     32,342 counted, 1,596 for other editions, 3,080 repeated, 1,639 too late, 0 uninvited
+      Polls     4,322 started, 4,256 conclusive
+      Blocks    142 struck by decay, 7 damaged at the end
+      Repairs   135 made, 1 reversed
       Disputes  3 raised, 0 still open
 
-      Repairs, reversed and then newest first (3 of 134)
+      Repairs, reversed and then newest first (3 of 135)
       day  library  item  block  votes   status
       10   5        15    4      5 of 5  reversed on day 30
-      362  4        1     1      8 of 8  stands
-      359  1        13    0      8 of 8  stands
+      358  8        5     6      8 of 8  stands
+      357  3        18    5      8 of 8  stands
 
       Repairs still owed, oldest first: none
 
@@ -66,7 +66,7 @@ test "the defaults give the report in README.md" with scenarios {
       item  days  library  edition  last audit
       5     365   1        2        never
       16    365   7        2        never
-      15    40    11       2        day 324
+      19    21    7        1        day 343
 
       """
     expect run_command("--rows 3") == CommandResult { stdout: expected }
@@ -238,6 +238,72 @@ test "a repair that couldn't be fetched is still owed after later polls" with sc
     faults = "--revised 0 --decay 0.05 --crash 0 --loss 0.55 --repeat 0 --delay 0"
     expect run_command("--seed 282 --libraries 5 --items 1 --blocks 1 --days 4 {faults}")
       == CommandResult { stdout: expected }
+  })
+}
+
+test "polls widen until a rare edition is audited" with scenarios {
+  with_tool(() => {
+    expected = """
+      30 libraries, 1 item of 1 block, 6 days, seed 1
+
+      Crashes   0 in all
+      Messages  2,931 sent, 0 lost, 0 repeated, 0 delayed
+      Votes     669 counted, 757 for other editions, 0 repeated, 0 too late, 0 uninvited
+      Polls     180 started, 131 conclusive
+      Blocks    0 struck by decay, 0 damaged at the end
+      Repairs   0 made, 0 reversed
+      Disputes  0 raised, 0 still open
+
+      Repairs, reversed and then newest first: none
+
+      Repairs still owed, oldest first: none
+
+      Disputes, open and then newest first: none
+
+      Items longest without an audit (1 of 1)
+      item  days  library  edition  last audit
+      0     1     5        2        day 4
+
+      """
+    faults = "--revised 1 --miscataloged 0 --decay 0 --crash 0 --loss 0 --repeat 0 --delay 0"
+    expect run_command("--libraries 30 --items 1 --blocks 1 --days 6 --sample 4 {faults}")
+      == CommandResult { stdout: expected }
+  })
+}
+
+test "silence alone doesn't widen a poll" with scenarios {
+  with_tool(() => {
+    expected = """
+      10 libraries, 1 item of 1 block, 4 days, seed 1
+
+      Crashes   0 in all
+      Messages  342 sent, 342 lost, 0 repeated, 0 delayed
+      Votes     0 counted, 0 for other editions, 0 repeated, 0 too late, 0 uninvited
+      Polls     40 started, 0 conclusive
+      Blocks    0 struck by decay, 0 damaged at the end
+      Repairs   0 made, 0 reversed
+      Disputes  0 raised, 0 still open
+
+      Repairs, reversed and then newest first: none
+
+      Repairs still owed, oldest first: none
+
+      Disputes, open and then newest first: none
+
+      Items longest without an audit (1 of 1)
+      item  days  library  edition  last audit
+      0     4     0        2        never
+
+      """
+    faults = "--revised 1 --miscataloged 0 --decay 0 --crash 0 --loss 1"
+    expect run_command("--libraries 10 --items 1 --blocks 1 --days 4 --sample 3 {faults}")
+      == CommandResult { stdout: expected }
+  })
+}
+
+test "the help says that a poll's sample is only its first" with scenarios {
+  with_tool(() => {
+    expect run_command("--help").stdout.contains("how many peers a poll invites at first")
   })
 }
 

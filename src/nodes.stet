@@ -17,7 +17,7 @@ const resend_interval = 4h
 
 pub data Config {
   policy: Policy,
-  sample_size: Size,  // how many peers each poll invites
+  sample_size: Size,  // how many peers a poll invites at first
   poll_interval: Duration,
 }
 
@@ -50,8 +50,16 @@ pub type Node {
   }
   // A poll invites as many peers as it's meant to.
   claim if @round is some(round) {
-    round.poll.invited.size == min(@config.sample_size, @roster.size() - 1)
+    @holdings.get(round.poll.item) is some(holding)
+      and round.poll.invited.size
+        == min(holding.wider_sample else @config.sample_size, @roster.size() - 1)
       and every peer in round.poll.invited { @roster.has(peer) and peer != @id }
+  }
+  // No message or crash changes how many that is.
+  claim every pub method except [tick, apply_ruling] {
+    every item, before in old @holdings {
+      @holdings.get(item) is some(after) and after.wider_sample == before.wider_sample
+    }
   }
   // Only the newest poll is ever open.
   claim if @round is some(round) { round.poll.id == PollId { poller: @id, number: @poll_count } }
@@ -361,6 +369,7 @@ spec fn is_carried_out(ruling: Ruling, before: Holding, after: Holding, now: Mom
   edition = if ruling is :recatalog(corrected) { corrected } else { before.edition }
   after.edition == edition
     and after.last_audit == (if edition == before.edition { before.last_audit } else { none })
+    and after.wider_sample == (if edition == before.edition { before.wider_sample } else { none })
     and every block in 0..before.blocks.size {
       is_released = edition != before.edition or after.disputes.has(block)
       after.owed.get(block) == if is_released { none } else { before.owed.get(block) }
@@ -431,7 +440,7 @@ fn Node.start_poll(edit self, now: Moment, edit rng: Rng) {
   if @holdings.is_empty() { return }
 
   holding = @holdings.value_at(@poll_count % @holdings.size)
-  invited = @roster.draw_peers(@id, @config.sample_size, edit rng)
+  invited = @roster.draw_peers(@id, holding.wider_sample else @config.sample_size, edit rng)
   id = PollId { poller: @id, number: @poll_count + 1 }
   poll = Poll(id, holding.item, holding.edition, holding.blocks.size, invited)
 

@@ -1,5 +1,5 @@
 import ./fixtures {
-  ballot_for, blocks_of, holding_of, journal, libraries, poller, start, usual_policy,
+  ballot_for, blocks_of, first_edition, holding_of, journal, libraries, poller, start, usual_policy,
 }
 import ./polls { Ballot }
 
@@ -384,6 +384,79 @@ test "a curator can reverse either of two repairs, and then the other" {
   expect node.holds(halfway)
   expect node.apply_ruling(journal, :reverse_repair(1 - first), start)
   expect node.holds("xy")
+}
+
+const second_edition = Edition(2)
+
+fn node_with_20_peers(take collection: List<Holding> = [holding_of("a")]) -> Node {
+  Node(poller, config, Roster(21), collection, start)
+}
+
+fn Node.hear_answer(edit self, invitation: Envelope, edition: Edition) {
+  :invitation(poll, item) = invitation.message else panic("only an invitation gets a vote")
+  ballot = Ballot { ..ballot_for("a", poll), item, edition }
+  _ = @receive(invitation.recipient, :vote(ballot), start)
+}
+
+// Runs a poll whose first peers answer for these editions, and returns how many it invited.
+fn Node.poll_on(edit self, day: Int, editions: [Int]) -> Int {
+  invitations = @tick_at(24h * day)
+  for at, edition in editions { @hear_answer(invitations[at], Edition(edition)) }
+  @tick_at(24h * day + 12h)
+  invitations.size
+}
+
+test "a poll widens the next only if it's short of a quorum and heard of another edition" {
+  var node = node_with_20_peers()
+  (own, other, next) =
+    each((0, 4, 8), (2, 2, 8), (2, 1, 8), (0, 1, 8), (3, 1, 4), (2, 0, 4), (0, 0, 4))
+  expect node.poll_on(0, List.filled(own, 1) + List.filled(other, 2)) == 4
+  expect node.poll_on(1, []) == next
+}
+
+test "an item's polls double until they invite every peer, and other items' stay as they were" {
+  var node = node_with_20_peers([holding_of("a"), holding_of("a", ItemId(2))])
+  for turn, invited in [4, 8, 16] + List.filled(70, 20) {
+    expect node.poll_on(2 * turn, [2]) == invited
+    expect node.poll_on(2 * turn + 1, []) == 4
+  }
+}
+
+test "a late, repeated or uninvited vote for another edition doesn't widen a poll" {
+  var node = node_with_20_peers()
+  invitations = node.tick_at(0h)
+  node.hear_answer(invitations[0], first_edition)
+  node.hear_answer(invitations[0], second_edition)
+  node.hear_answer(Envelope { ..invitations[0], recipient: LibraryId(99) }, second_edition)
+  node.tick_at(12h)
+  node.hear_answer(invitations[1], second_edition)
+  expect node.tick_at(24h).size == 4
+
+  node.hear_answer(invitations[2], second_edition)
+  expect node.poll_on(2, []) == 4
+}
+
+test "a poll that a crash or a ruling cuts short doesn't widen the next" {
+  var node = node_with_20_peers()
+  for invitation in node.tick_at(0h) { node.hear_answer(invitation, second_edition) }
+  if each(true, false) {
+    node.crash()
+  } else {
+    node.apply_ruling(journal, :recatalog(first_edition), start)
+  }
+
+  expect node.poll_on(1, []) == 4
+}
+
+test "polls stay wide through crashes and audits, until the copy becomes another edition" {
+  var node = node_with_20_peers()
+  expect node.poll_on(0, [2]) == 4
+  node.crash()
+  expect node.poll_on(1, [1, 1, 1]) == 8 and node.audit_count == 1
+  node.apply_ruling(journal, :recatalog(first_edition), start)
+  expect node.poll_on(2, []) == 8
+  node.apply_ruling(journal, :recatalog(second_edition), start)
+  expect node.poll_on(3, []) == 4
 }
 
 // How the peers vote on one block.

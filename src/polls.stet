@@ -31,6 +31,7 @@ pub type Poll {
   claim every vote in @votes {
     vote.voter != @id.poller and @invited.has(vote.voter) and @answered.has(vote.voter)
   }
+  claim @votes.size <= @answered.size
 
 // The vote is the first answer to this very poll from a peer that it invited.
 spec fn is_first_answer(poll: Poll, vote: Vote) -> Bool {
@@ -77,6 +78,9 @@ pub fn Poll.new(
 pub fn Poll.record(edit self, take vote: Vote) -> Reception {
   claim is_recorded(old self, self, vote)
   claim (result is :counted) == should_count(old self, vote)
+  claim @has_heard_other_edition()
+    == ((old self).has_heard_other_edition()
+      or (is_first_answer(old self, vote) and not should_count(old self, vote)))
 
   if vote.ballot.poll != @id or vote.ballot.item != @item { return :stale }
   if vote.voter == @id.poller or not @invited.has(vote.voter) { return :uninvited }
@@ -95,3 +99,6 @@ pub fn Poll.record(edit self, take vote: Vote) -> Reception {
 
 // The invited libraries that haven't answered yet.
 pub fn Poll.awaited(self) -> List<LibraryId> { @invited.filter(peer => not @answered.has(peer)) }
+
+// The only answers that don't count are those for another edition.
+pub fn Poll.has_heard_other_edition(self) -> Bool { @answered.size > @votes.size }

@@ -19,6 +19,10 @@ for size in "--libraries 500 --days 60" "--blocks 20000 --items 1 --days 5 --dec
   expect_line '^Repairs +[1-9][0-9,]* made, 0 reversed$'
 done
 
+# Polls widen until they find a rare edition. Only items 5 and 14 have one that too few peers hold.
+"$PROGRAM" --libraries 60 --revised 1 --miscataloged 0 > out
+test "$(grep 'never$' out | cut -d ' ' -f 1 | tr '\n' ' ')" = "5 14 "
+
 # With every message lost, decay goes unrepaired, and the report says so.
 "$PROGRAM" --loss 1 > out
 expect_line '^Repairs +0 made'

@@ -16,7 +16,7 @@ pub data Scenario {
   items: Count = 20,                // how many items they all collect
   blocks: Count = 8,                // how many blocks an item has
   poll_days: Days = 1,              // days between a library's polls
-  sample: Count = 8,                // how many peers a poll invites
+  sample: Count = 8,                // how many peers a poll invites at first
   quorum: Quorum = 3,               // peers needed for an audit, and to back a repair
   majority: Majority = 75,          // percentage of the copies compared that's a strong majority
   curator_days: Days = 30,          // days between the curators' visits
