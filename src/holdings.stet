@@ -2,7 +2,7 @@
 import ./names { Digest, Edition, ItemId, LibraryId, PollId, digest_of }
 import ./polls { Ballot, Poll }
 import ./verdicts {
-  Policy, camps, holders, is_agreed, is_divided, is_short_of_votes, is_sound, judge,
+  Policy, camps, holders, is_agreed, is_backing, is_divided, is_short_of_votes, is_sound, judge,
 }
 
 pub data Repair {
@@ -147,6 +147,14 @@ spec fn owed_after(
   if needs_repair(before, poll, policy, block) { now } else { none }
 }
 
+pub spec fn has_every_backer(wanted: WantedBlocks, poll: Poll, policy: Policy) -> Bool {
+  every block, backers in wanted {
+    every vote in poll.votes {
+      if is_backing(vote, poll, policy, block) { backers.has(vote.voter) }
+    }
+  }
+}
+
 // Acts on a finished poll: raises a dispute for each divided block, and lists the outvoted ones,
 // which are owed their repairs from now on.
 pub fn Holding.audit(edit self, poll: Poll, policy: Policy, now: Moment) -> Findings {
@@ -159,6 +167,10 @@ pub fn Holding.audit(edit self, poll: Poll, policy: Policy, now: Moment) -> Find
   claim every block in 0..@blocks.size {
     if needs_repair(old self, poll, policy, block) { result.wanted.has(block) }
   }
+
+  claim has_every_backer(result.wanted, poll, policy)
+  claim every block, _ in result.wanted { @owed.has(block) }
+  claim if poll.votes.size < policy.quorum { result.wanted.is_empty() }
 
   var findings = Findings { is_conclusive: poll.votes.size >= policy.quorum, wanted: Map() }
   for block in 0..@blocks.size {
@@ -176,6 +188,19 @@ pub fn Holding.audit(edit self, poll: Poll, policy: Policy, now: Moment) -> Find
     invariant every done in 0..block {
       if needs_repair(old self, poll, policy, done) { findings.wanted.has(done) }
     }
+
+    invariant every done in 0..@blocks.size {
+      @owed.get(done)
+        == if done < block {
+          owed_after(old self, poll, policy, done, now)
+        } else {
+          (old @owed).get(done)
+        }
+    }
+
+    invariant has_every_backer(findings.wanted, poll, policy)
+    invariant every done, _ in findings.wanted { done < block and @owed.has(done) }
+    invariant if poll.votes.size < policy.quorum { findings.wanted.is_empty() }
 
     own = digest_of(@blocks[block])
     match judge(poll, policy, block, own) {

@@ -2,14 +2,14 @@
 // messages that arrive, and returns the messages to send.
 import random { Rng }
 import ./holdings {
-  Holding, WantedBlocks, describes, is_acted_on, is_audit_of, is_prefix, is_reversed, is_reversible,
-  needs_repair,
+  Holding, WantedBlocks, describes, has_every_backer, is_acted_on, is_audit_of, is_prefix,
+  is_reversed, is_reversible, needs_repair,
 }
 import ./messages { BlockRequest, Envelope, Message }
 import ./names { Edition, ItemId, LibraryId, PollId, digest_of }
 import ./polls { Poll, Reception, Vote, is_recorded }
 import ./rosters { Roster }
-import ./verdicts { Policy, is_agreed }
+import ./verdicts { Policy, is_agreed, is_backing }
 
 const voting_time = 12h
 const fetching_time = 12h
@@ -89,6 +89,10 @@ pub type Node {
         and (after.phase is :voting) == (before.phase is :voting)
         and after.ends_at == before.ends_at
     }
+  }
+  // A fetch leaves out none of a block's backers.
+  claim if @round is some(round) and round.phase is :fetching(wanted) {
+    has_every_backer(wanted, round.poll, @config.policy)
   }
   // Only a tick counts as an attempt to ask.
   claim every pub method except [tick] {
@@ -183,13 +187,14 @@ spec fn is_request_of(poll: Poll, message: Message) -> Bool {
   }
 }
 
-// Each peer who voted for the agreed bytes is sent a request for the block.
+spec fn asks(sent: [Envelope], poll: Poll, block: Int, recipient: LibraryId) -> Bool {
+  request = BlockRequest { poll: poll.id, item: poll.item, block }
+  sent.has(Envelope { sender: poll.id.poller, recipient, message: :block_request(request) })
+}
+
 spec fn asks_every_backer(sent: [Envelope], poll: Poll, policy: Policy, block: Int) -> Bool {
-  message = Message.block_request(BlockRequest { poll: poll.id, item: poll.item, block })
   every vote in poll.votes {
-    if vote.ballot.digests.get(block) is some(digest) and is_agreed(poll, policy, block, digest) {
-      sent.has(Envelope { sender: poll.id.poller, recipient: vote.voter, message })
-    }
+    if is_backing(vote, poll, policy, block) { asks(sent, poll, block, vote.voter) }
   }
 }
 
@@ -244,11 +249,8 @@ pub fn Node.tick(edit self, now: Moment, edit rng: Rng) -> List<Envelope> {
   }
 
   claim if @round is some(after) and after.phase is :fetching(wanted) and after.attempt >= 2 {
-    old @round is some(before)
-      and before.phase == after.phase
-      and (before.attempt == after.attempt or every block, _ in wanted {
-        asks_every_backer(result, after.poll, @config.policy, block)
-      })
+    identical(@round, old @round)
+      or every block, _ in wanted { asks_every_backer(result, after.poll, @config.policy, block) }
   }
 
   // The voting stays open until it's over, and doesn't open again.
@@ -272,6 +274,9 @@ pub fn Node.tick(edit self, now: Moment, edit rng: Rng) -> List<Envelope> {
 
   @end_phase_if_due(now)
   if @round is none and now >= @next_poll_at { @start_poll(now, edit rng) }
+
+  // A round that has made a second attempt is either over or untouched.
+  prove if @round is some(open) and open.attempt >= 2 { identical(@round, old @round) }
 
   edit round = @round else return []
   if now < round.send_at { return [] }
@@ -505,6 +510,12 @@ fn Round.is_waiting(self) -> Bool {
 // Asks for all that the round is waiting for. After the first attempt at a block, all of its
 // backers are asked, since any of them may be down, or may have decayed since it voted.
 fn Round.requests(self) -> List<Envelope> {
+  claim if @phase is :fetching(wanted) and @attempt > 0 {
+    every block, backers in wanted {
+      every backer in backers { asks(result, @poll, block, backer) }
+    }
+  }
+
   sender = @poll.id.poller
   match @phase {
     :voting => @poll.awaited().map(recipient => {

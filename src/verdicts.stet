@@ -1,6 +1,6 @@
 // What the votes of a poll say about each block.
 import ./names { Digest, LibraryId }
-import ./polls { Poll }
+import ./polls { Poll, Vote }
 
 // One peer's word is never enough, and a majority is more than half.
 pub type Quorum = Int where it >= 2, "must be at least 2"
@@ -26,6 +26,11 @@ pub spec fn support(poll: Poll, block: Int, digest: Digest) -> Int {
 pub spec fn is_agreed(poll: Poll, policy: Policy, block: Int, digest: Digest) -> Bool {
   backers = support(poll, block, digest)
   backers >= policy.quorum and backers * 100 >= policy.majority * (poll.votes.size + 1)
+}
+
+// The vote is for the bytes that the poll agreed on for the block.
+pub spec fn is_backing(vote: Vote, poll: Poll, policy: Policy, block: Int) -> Bool {
+  vote.ballot.digests.get(block) is some(digest) and is_agreed(poll, policy, block, digest)
 }
 
 spec fn has_strong_majority(
@@ -71,6 +76,9 @@ pub spec fn is_short_of_votes(poll: Poll, policy: Policy, block: Int, own: Diges
 // The peers who voted that the block has this digest.
 pub fn holders(poll: Poll, block: Int, digest: Digest) -> List<LibraryId> {
   claim result.size == support(poll, block, digest)
+  claim every vote in poll.votes {
+    if vote.ballot.digests.get(block) == digest { result.has(vote.voter) }
+  }
 
   var found = List<LibraryId>()
   for vote in poll.votes {
