@@ -502,7 +502,7 @@ fn Node.accept_block(edit self, request: BlockRequest, take bytes: List<u8>, now
 // Reaching the quorum doesn't end the voting, since the slower votes may divide the poll.
 fn Round.is_waiting(self) -> Bool {
   match @phase {
-    :voting => not @poll.awaited().is_empty()
+    :voting => @poll.invited.any(peer => not @poll.answered.has(peer))
     :fetching(wanted) => not wanted.is_empty()
   }
 }
