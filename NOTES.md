@@ -14,7 +14,8 @@
 5. The bytes that a repair replaces are never lost, and every repair can be reversed.
 6. A divided poll goes to a curator, and no poll changes that block until the curator is done.
 7. An item isn't called audited unless enough libraries compared it.
-8. Unless a crash or a ruling ends the poll, my node asks every backer before it gives up on a block.
+8. Unless a crash or a ruling ends the poll, my node asks every backer before it gives up on a
+   block.
 9. An agreed repair is never forgotten. It's owed from the moment that a poll starts to fetch the
    block, through crashes and later polls, until the block is repaired, is found sound or goes into
    dispute, or the copy is recataloged as another edition.
@@ -26,7 +27,7 @@
 - A silent peer doesn't count against a repair.
 - A library's own catalog says what its edition is. A copy that's outvoted at its first audit is
   repaired like any other.
-- A curator may close a dispute, correct the catalog and reverse a repair, but can't put in new bytes.
+- A curator may close a dispute, correct the catalog and reverse a repair, but not put in new bytes.
 - A library may send wrong votes and blocks, but it can't lie about its name.
 - A block is sound if a strong majority holds the poller's bytes. It's also sound if more than half
   do and no two other copies match each other, since that's their random damage.

@@ -65,8 +65,9 @@ and a curator can't put in new ones.
 
 The command exits with 2 for a wrong option, with 1 if it can't print the report, and with 102 if
 it's refused memory. Nothing else limits a scenario's size. A million blocks, over all libraries,
-take about 130 MB in items of 8 blocks, and about 400 MB in tiny or huge items. Each library, repair
-and dispute takes about 1 KB more.
+take about 140 MB in items of 8 blocks, and up to 460 MB in tiny or huge items. Each library, repair
+and dispute takes about 1 KB more. A poll's time grows with the square of the peers that it invites,
+so a very rare edition slows a run of many thousands of libraries.
 
 ## How sure it is
 
@@ -90,10 +91,16 @@ being repaired into another edition.
   loses a poll before that.
 - At that tick the node also starts fetching each outvoted block that isn't in dispute, and it takes
   the agreed bytes if they arrive while it's fetching.
+- Unless a crash or a ruling ends the poll, a node asks every backer before it gives up on a block.
+- A repair is owed from the start of its fetch, and keeps that date. It stays owed exactly until the
+  block is repaired, is found sound or goes into dispute, or the copy is recataloged as another
+  edition. Being owed changes no block: that takes the agreement of the poll in progress.
 - No poll changes a disputed block, and a dispute stays open until a curator closes that very one.
 - A copy is only called audited by a poll about it that had a quorum of votes, and no block that was
   short of them. No ruling makes it so, and recataloging it as another edition takes that away.
 - A poll invites as many different peers as it's meant to, in a new draw from all of them.
+- A copy's polls widen, to twice as many peers or to all, exactly when voting ends short of a quorum
+  with an answer for another edition. Only recataloging it as another edition undoes that.
 - No message or ruling makes a node panic as it handles it, and nor does judging any set of votes.
 
 **Proved of the simulation:**
@@ -105,8 +112,8 @@ being repaired into another edition.
 **Only tested:**
 - That the digest is the SHA-256 of the whole block. The proofs take that function as it is.
 - That the draw is even, so that every peer gets its turn.
-- That polls start, send reminders and end on time, and that fetching asks the repair's backers and
-  waits for them, so that damage does get repaired.
+- That polls start, send reminders and end on time, and that fetching asks the backers in the right
+  order and waits for them, so that damage does get repaired.
 - Which libraries a dispute or a repair names, and the counts of votes and audits.
 - That the network hands over only what was sent, and its faults. The simulated crashes and disks,
   the rest of what the curators do, the parsing of the options, and the report.
