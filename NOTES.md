@@ -1,9 +1,8 @@
 # Notes
 
 ## Open questions about the spec
-- **What if a fetch's 12 hours are up before every backer has been asked?** That takes a node that
-  stalls for 8 hours without crashing, which no simulated one does. Rule 8 wins: the node asks them
-  all at its next tick, and waits 4 hours more.
+- **May a drill's words be any bytes?** I took a drill to be UTF-8 text, so any other file counts as
+  unreadable.
 
 ## Rules that must always hold
 1. My block is replaced only when enough different libraries, and a strong majority, agree on the
@@ -20,6 +19,10 @@
    block, through crashes and later polls, until the block is repaired, is found sound or goes into
    dispute, or the copy is recataloged as another edition.
 10. Being owed never changes a block. That takes the agreement of the poll in progress.
+11. A drill's history accounts for every change. Replayed on the starting copies, each OLD is what
+    was there, and the result is exactly the final editions and words.
+12. Apart from `damage`, a drill can't bypass a node's rules.
+13. A drill with a mistake prints only the error.
 
 ## Other rules
 - By default a repair takes 3 peers, who also hold 75% of the copies compared. The poller's own copy
@@ -49,12 +52,14 @@
   What's unanswered is asked again every 4 hours.
 - The first request for a block goes to the backer whose vote arrived first. Each later one goes to
   all of its backers: from the lowest block up, and for each in the order that the votes arrived.
+- If a fetch's 12 hours are up before every backer has been asked, which takes a node that stalls
+  without crashing, it asks them all at its next tick, and waits 4 hours more.
 - A block is owed once, and keeps its first day if later polls outvote it again. Owing raises no
   dispute. A poll that finds it sound ends that, even if another block was short of votes.
 - The report lists the owed repairs by day, library, item and block. They include a fetch that's
   under way when the run ends.
 - A crash loses the poll in progress and the messages that arrive in the outage, which lasts up to
-  three days. All else is taken to be safely on disk after each of a node's steps.
+  three days in a drawn run. All else is taken to be safely on disk after each of a node's steps.
 - A block has at most one open dispute at each library. Closing it hands the block back to the
   polls, so one that's beyond repair is disputed again.
 - A reversal keeps the bytes that it takes out, and raises a dispute, so that the next poll doesn't
@@ -66,3 +71,13 @@
   running libraries in each dispute, and close it.
 - Days, libraries, items and blocks are numbered from 0. An item has gone without an audit for as
   long as its most neglected copy has.
+- `drill` has to be the first argument. A drill's numbers are plain digits, with no sign. A
+  byte-order mark at its start is skipped.
+- A drill's names and words are compared and printed exactly as they're written, even if they have
+  control characters. A `#` that doesn't begin a line's first field is an ordinary character.
+- Damage that leaves the same word, and a recatalog as the same edition, are listed like any other.
+  That recatalog ends the poll in progress, but keeps the copy's audit and what it's owed.
+- A message that's on its way arrives as it would have, even if its link changes or its sender
+  crashes.
+- In a reversal's dispute, the poller sides with the bytes that it gets back. They differ from those
+  that were outvoted if the block was damaged again during the fetch.
