@@ -351,7 +351,5 @@ pub fn Holding.recatalog(edit self, edition: Edition) {
   @wider_sample = none
 }
 
-// Flips bits as a failing disk does, leaving no record. This is for the simulation.
-pub fn Holding.decay(edit self, block: Int, offset: Int, flipped_bits: u8) {
-  @blocks[block][offset] ^= flipped_bits
-}
+// Changes a block as a failing disk does, leaving no record. This is for the simulation.
+pub fn Holding.decay(edit self, block: Int, take bytes: List<u8>) { @blocks[block] = bytes }

@@ -48,7 +48,7 @@ test "a poll about another edition or item repairs nothing" {
 
 test "a ballot shows decay" {
   var holding = holding_of("ab")
-  holding.decay(1, 0, 0x20)
+  holding.decay(1, ['B'])
   expect holding.ballot(poll_id) == ballot_for("aB")
 }
 

@@ -427,17 +427,18 @@ pub fn Node.apply_ruling(edit self, item: ItemId, ruling: Ruling, now: Moment) -
 }
 
 // Damages the node's disk, without the node knowing. This is for the simulation.
-pub fn Node.decay(edit self, item: ItemId, block: Int, offset: Int, flipped_bits: u8) {
+pub fn Node.decay(edit self, item: ItemId, block: Int, take bytes: List<u8>) {
   // Decay is let off the rule about agreement for this one block alone.
   claim every held, before in old @holdings {
     @holdings.get(held) is some(after)
       and after.blocks.size == before.blocks.size
       and every other in 0..before.blocks.size {
-        (held == item and other == block) or after.blocks[other] == before.blocks[other]
+        after.blocks[other]
+          == if held == item and other == block { bytes } else { before.blocks[other] }
       }
   }
 
-  @holdings[item].decay(block, offset, flipped_bits)
+  @holdings[item].decay(block, bytes)
 }
 
 // Items take turns, so that one that can't be audited doesn't crowd out the rest.

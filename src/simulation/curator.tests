@@ -35,7 +35,7 @@ fn Library.repair_with(edit self, bytes: [u8], now: Moment) {
 
 test "a curator reverses a repair that put in the wrong bytes, and leaves a right one" {
   var libraries = four_libraries()
-  libraries[0].node.decay(item, 0, 0, 1)
+  libraries[0].flip_bits(item, 0, 0, 1)
   decayed = libraries[0].holding().blocks[0]
   is_right = each(true, false)
   libraries[0].repair_with(if is_right { published[..] } else { "wrong".bytes }, day(1))
@@ -55,7 +55,7 @@ test "a block that was wrongly repaired twice gets its oldest bytes back" {
 
 test "a wrong repair isn't reversed over a later one that put the block right" {
   var libraries = four_libraries()
-  libraries[0].node.decay(item, 0, 0, 1)
+  libraries[0].flip_bits(item, 0, 0, 1)
   libraries[0].repair_with("wrong", day(1))
   libraries[0].repair_with(published, day(2))
   visit_all(edit libraries, day(3))
@@ -72,7 +72,7 @@ test "a visit never damages a block, and undoes the damage that repairs did" (
     now = day(index + 1)
     held = libraries[0].holding().blocks[0]
     match event {
-      :decay => libraries[0].node.decay(item, 0, index % held.size, 1)
+      :decay => libraries[0].flip_bits(item, 0, index % held.size, 1)
       :right_repair | :wrong_repair | :other_wrong_repair => {
         bytes = if event is :right_repair { published[..] } else { event.name.bytes }
         libraries[0].repair_with(bytes, now)

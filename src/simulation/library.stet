@@ -69,6 +69,12 @@ pub fn found_libraries(scenario: Scenario, start: Moment, edit rng: Rng) -> List
 
 pub fn Library.is_running(self, now: Moment) -> Bool { now >= @down_until }
 
+pub fn Library.flip_bits(edit self, item: ItemId, block: Int, offset: Int, bits: u8) {
+  var bytes = @node.holdings[item].blocks[block]
+  bytes[offset] ^= bits
+  @node.decay(item, block, bytes)
+}
+
 // Whether these are the bytes that the library first collected for the block.
 pub fn Library.is_authentic(self, item: ItemId, block: Int, bytes: [u8]) -> Bool {
   bytes == published_block(item, @true_editions[item], block)

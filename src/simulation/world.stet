@@ -75,7 +75,7 @@ fn World.decay_disks(edit self) {
 
         item = ItemId(number)
         offset = @rng.below(library.node.holdings[item].blocks[block].size)
-        library.node.decay(item, block, offset, u8(@rng.between(1, 255)))
+        library.flip_bits(item, block, offset, u8(@rng.between(1, 255)))
         @decay_count += 1
       }
     }

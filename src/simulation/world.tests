@@ -33,7 +33,7 @@ test "decay is repaired through a storm, and no repair spreads damage or mixes e
 test "libraries rebuild an item even though none of them has a whole copy" {
   var world =
     World(Scenario { ..small, seed: each(0..20), items: 1, blocks: 9, decay: 0.0, loss: 0.0 })
-  for block, edit library in world.libraries { library.node.decay(ItemId(0), block, 0, 1) }
+  for block, edit library in world.libraries { library.flip_bits(ItemId(0), block, 0, 1) }
   expect world.damaged_block_count() == 9
 
   world.run_days(10)
@@ -108,7 +108,7 @@ test "a lone miscataloged edition is taken for damage, and its curator gets it b
 test "the scenario's quorum decides whether a block is repaired" {
   (quorum, repairs) = each((2, 1), (5, 1), (6, 0))
   var world = World(Scenario { ..calm, libraries: 6, quorum })
-  world.libraries[0].node.decay(ItemId(0), 0, 0, 1)
+  world.libraries[0].flip_bits(ItemId(0), 0, 0, 1)
   world.run_days(3)
   expect world.total(holding => holding.repairs.size) == repairs
   expect world.libraries.all(library => (library.node.audit_count > 0) == (quorum <= 5))
@@ -118,7 +118,7 @@ test "the scenario's majority decides between a repair and a dispute" {
   // Six of the nine copies agree, which is 66.7%.
   (majority, repairs, disputes) = each((66, 3, 0), (67, 0, 9))
   var world = World(Scenario { ..calm, majority })
-  for position in 0..3 { world.libraries[position].node.decay(ItemId(0), 0, 0, 1) }
+  for position in 0..3 { world.libraries[position].flip_bits(ItemId(0), 0, 0, 1) }
   world.run_days(3)
   expect world.total(holding => holding.repairs.size) == repairs
   expect world.total(holding => holding.disputes.size) == disputes
