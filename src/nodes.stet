@@ -215,6 +215,9 @@ pub fn Node.new(
   Node { id, holdings: by_item, config, roster, next_poll_at: first_poll_at }
 }
 
+// What the poll in progress is about. No tick or message changes the copy of any other item.
+pub fn Node.polled_item(self) -> ItemId? { @round?.poll.item }
+
 // Does whatever has come due.
 pub fn Node.tick(edit self, now: Moment, edit rng: Rng) -> List<Envelope> {
   // Each poll whose voting is over is acted on, and no copy is touched otherwise.

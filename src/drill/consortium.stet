@@ -1,0 +1,118 @@
+// The nodes in a drill. Only this module changes them, and it records what that does to the copies.
+import random { Rng }
+import /src/holdings { Holding }
+import /src/messages { Envelope }
+import /src/names { Edition, LibraryId }
+import /src/nodes { Config, Node }
+import /src/rosters { Roster }
+import /src/simulation/world { start }
+import ./history { Entry, Outcome }
+import ./plans { CopyId, Plan, Word }
+
+pub type Consortium { pub readonly nodes: List<Node>, pub readonly history: List<Entry> = [] }
+
+pub fn Consortium.new(plan: Plan, config: Config) -> Consortium {
+  var collections = List.filled(plan.libraries.size, List<Holding>())
+  for id, hold in plan.holds {
+    collections[Int(id.library)].push(Holding(id.item, hold.edition, hold.words))
+  }
+
+  roster = Roster(plan.libraries.size)
+  var nodes = List<Node>()
+  for position, collection in take collections {
+    nodes.push(Node(LibraryId(position), config, roster, collection, start))
+  }
+
+  Consortium { nodes }
+}
+
+pub fn Consortium.holding(self, id: CopyId) -> read Holding {
+  @nodes[Int(id.library)].holdings[id.item]
+}
+
+fn Consortium.polled_copy(self, library: LibraryId) -> CopyId? {
+  CopyId { library, item: try @nodes[Int(library)].polled_item() }
+}
+
+pub fn Consortium.tick(
+  edit self,
+  library: LibraryId,
+  now: Moment,
+  edit rng: Rng,
+) -> List<Envelope> {
+  id = @polled_copy(library) else return @nodes[Int(library)].tick(now, edit rng)
+  known = @holding(id).disputes.size
+  sent = @nodes[Int(library)].tick(now, edit rng)
+  @record_disputes(id, known, now)
+  sent
+}
+
+// Returns the reply, if there is one.
+pub fn Consortium.deliver(edit self, take envelope: Envelope, now: Moment) -> Envelope? {
+  Envelope { sender, recipient, message } = take envelope
+  polled = @polled_copy(recipient).map(id => (id, @holding(id).repairs.size))
+  reply = @nodes[Int(recipient)].receive(sender, message, now)
+  if polled is some((id, known)) and @holding(id).repairs.get(known) is some(repair) {
+    outcome =
+      Outcome.rewritten(repair.block, repair.replaced, repair.installed, :repair(repair.backers))
+    @history.push(Entry { at: now, id, outcome })
+  }
+
+  Envelope { sender: recipient, recipient: sender, message: try reply }
+}
+
+pub fn Consortium.crash(edit self, library: LibraryId) { @nodes[Int(library)].crash() }
+
+pub fn Consortium.damage(edit self, id: CopyId, block: Int, word: Word, now: Moment) {
+  outcome = Outcome.rewritten(block, @holding(id).blocks[block], word, :damage)
+  @nodes[Int(id.library)].decay(id.item, block, word)
+  @history.push(Entry { at: now, id, outcome })
+}
+
+// This and the other two rulings return whether the node carried them out.
+pub fn Consortium.close(edit self, id: CopyId, block: Int, now: Moment) -> Bool {
+  if not @nodes[Int(id.library)].apply_ruling(id.item, :close_dispute(block), now) { return false }
+
+  @history.push(Entry { at: now, id, outcome: :closed(block) })
+  true
+}
+
+pub fn Consortium.recatalog(edit self, id: CopyId, edition: Edition, now: Moment) -> Bool {
+  before = @holding(id).edition
+  if not @nodes[Int(id.library)].apply_ruling(id.item, :recatalog(edition), now) { return false }
+
+  @history.push(Entry { at: now, id, outcome: :recataloged(before, edition) })
+  true
+}
+
+pub fn Consortium.reverse(edit self, id: CopyId, block: Int, now: Moment) -> Bool {
+  index = newest_unreversed(@holding(id), block) else return false
+  before = @holding(id).blocks[block]
+  known = @holding(id).disputes.size
+  if not @nodes[Int(id.library)].apply_ruling(id.item, :reverse_repair(index), now) { return false }
+
+  outcome = Outcome.rewritten(block, before, @holding(id).blocks[block], :reversal)
+  @history.push(Entry { at: now, id, outcome })
+  @record_disputes(id, known, now)
+  true
+}
+
+pub fn Consortium.refuse(edit self, id: CopyId, block: Int?, line: Int, now: Moment) {
+  @history.push(Entry { at: now, id, outcome: :refused(block, line) })
+}
+
+// A copy's new disputes follow the `known` ones, and a poll raises them from the lowest block up.
+fn Consortium.record_disputes(edit self, id: CopyId, known: Size, now: Moment) {
+  for position in known..@holding(id).disputes.size {
+    dispute = @holding(id).disputes.value_at(position)
+    @history.push(Entry { at: now, id, outcome: :disputed(dispute.block, dispute.camps) })
+  }
+}
+
+fn newest_unreversed(holding: Holding, block: Int) -> Int? {
+  for index, repair in reverse holding.repairs {
+    if repair.block == block and not holding.reversals.has(index) { return index }
+  }
+
+  none
+}

@@ -1,0 +1,103 @@
+// Runs a drill an hour at a time.
+import cli
+import random { Rng }
+import /src/names { LibraryId }
+import /src/nodes { Config }
+import /src/simulation/scenario { Days, Scenario }
+import /src/simulation/world { start }
+import /src/verdicts { Majority, Policy, Quorum }
+import ./consortium { Consortium }
+import ./links { Links }
+import ./plans { Event, Plan }
+
+const usual = Scenario {}
+
+pub data Settings {
+  days: Days = usual.days,              // how long to run the drill
+  poll_days: Days = usual.poll_days,    // days between a library's polls
+  quorum: Quorum = usual.quorum,        // peers needed for an audit, and to back a repair
+  majority: Majority = usual.majority,  // percentage of copies compared that's a strong majority
+}
+
+pub Settings is cli.Cli
+
+type Rehearsal {
+  consortium: Consortium,
+  links: Links,
+  down_until: List<Moment>,  // by library
+  now: Moment = start,
+  rng: Rng,  // This only shuffles a poll's invitations, which the links put back in order.
+}
+
+pub fn run(plan: Plan, settings: Settings) -> Consortium {
+  config = Config {
+    policy: Policy { quorum: settings.quorum, majority: settings.majority },
+    sample_size: plan.libraries.size - 1,
+    poll_interval: 24h * settings.poll_days,
+  }
+
+  ends_at = start + 24h * settings.days
+  var rehearsal = Rehearsal {
+    consortium: Consortium(plan, config),
+    links: Links(ends_at),
+    down_until: List.filled(plan.libraries.size, start),
+    rng: random.new(0),
+  }
+
+  for event in plan.events.sorted_by(event => event.at) {
+    if event.at >= ends_at { break }
+
+    rehearsal.run_until(event.at)
+    rehearsal.carry_out(event)
+  }
+
+  rehearsal.run_until(ends_at)
+  take rehearsal.consortium
+}
+
+fn Rehearsal.is_running(self, library: LibraryId) -> Bool { @now >= @down_until[Int(library)] }
+
+fn Rehearsal.carry_out(edit self, event: Event) {
+  match event.action {
+    :damage(id, block, word) => @consortium.damage(id, block, word, @now)
+    :crash(library, outage) => {
+      @consortium.crash(library)
+      @down_until[Int(library)] = max(@down_until[Int(library)], @now + outage)
+    }
+    :link(sender, recipient, delays) => @links.set_delays(sender, recipient, delays)
+    :close(id, block) => {
+      is_done = @is_running(id.library) and @consortium.close(id, block, @now)
+      if not is_done { @consortium.refuse(id, block, event.line, @now) }
+    }
+    :recatalog(id, edition) => {
+      is_done = @is_running(id.library) and @consortium.recatalog(id, edition, @now)
+      if not is_done { @consortium.refuse(id, none, event.line, @now) }
+    }
+    :reverse(id, block) => {
+      is_done = @is_running(id.library) and @consortium.reverse(id, block, @now)
+      if not is_done { @consortium.refuse(id, block, event.line, @now) }
+    }
+  }
+}
+
+// Stops at the start of that hour, before its messages arrive.
+fn Rehearsal.run_until(edit self, hour: Moment) {
+  while @now < hour {
+    @deliver_messages()
+    for position in 0..@consortium.nodes.size {
+      library = LibraryId(position)
+      if not @is_running(library) { continue }
+      for envelope in @consortium.tick(library, @now, edit @rng) { @links.send(envelope, @now) }
+    }
+
+    @now += 1h
+  }
+}
+
+// A message that reaches a library that's down is gone.
+fn Rehearsal.deliver_messages(edit self) {
+  while @links.next_arrival(@now) is some(arrived) {
+    if not @is_running(arrived.recipient) { continue }
+    if @consortium.deliver(arrived, @now) is some(reply) { @links.send(reply, @now) }
+  }
+}
