@@ -1,10 +1,14 @@
 import cli
 import io
+import ./drill/debrief
+import ./drill/plans
+import ./drill/rehearsal { Settings }
 import ./simulation/report
 import ./simulation/scenario { Count, Scenario }
 import ./simulation/world
 
 // Simulates libraries that audit each other's copies for silent damage, and reports the results.
+// `audit drill FILE` runs a scenario that you write yourself: see `audit drill --help`.
 data Options {
   scenario: Scenario,
   rows: Count = 10,  // how many lines of each list to print
@@ -12,14 +16,36 @@ data Options {
 
 Options is cli.Cli
 
+type Command =
+  | drill(file: cli.File, Settings)  // run the holdings, outages and rulings written in FILE
+
+Command is cli.Cli
+
+// Command can't be a field of Options, since a subcommand may not reuse a name such as --days.
 fn main() -> u8 {
   // The scenario that's run is the one that the user asked for.
   claim before world.run(scenario) {
-    any cli.read<Options> returned given { identical(given.scenario, scenario) }
+    any cli.parse<Options> returned given { identical(given.scenario, scenario) }
   }
 
-  options = cli.read<Options>("audit") catch e { return cli.report(e) }
-  text = report.report(world.run(options.scenario), options.rows)
+  if Env.args().first() is some(word) and word == "drill" { run_written() } else { run_drawn() }
+}
+
+fn run_drawn() -> u8 {
+  // The limits allow cli.read for only one type, which has to be the one that names a file.
+  words = Env.args().map(word => word[..])
+  options = cli.parse<Options>("audit", words) catch e { return cli.report(e) }
+  print_report(report.report(world.run(options.scenario), options.rows))
+}
+
+fn run_written() -> u8 {
+  :drill(file, settings) = cli.read<Command>("audit") catch e { return cli.report(e) }
+  text = io.read_text(file.path()) catch e { return io.report(2, "audit: {e}") }
+  plan = plans.parse(text) catch mistake { return io.report(2, "audit: {mistake}") }
+  print_report(debrief.report(plan, rehearsal.run(plan, settings)))
+}
+
+fn print_report(text: Str) -> u8 {
   io.write_stdout(text) catch e { return io.report(1, "audit: the report was lost: {e}") }
   0
 }

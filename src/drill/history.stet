@@ -12,3 +12,12 @@ pub type Outcome =
   | refused(block: Int?, line: Int)
 
 pub data Entry { at: Moment, id: CopyId, outcome: Outcome }
+
+// A recatalog is about the whole copy.
+pub fn Outcome.block(self) -> Int? {
+  match self {
+    :rewritten(block, _, _, _) | :disputed(block, _) | :closed(block) => block
+    :recataloged(_, _) => none
+    :refused(block, _) => block
+  }
+}

@@ -30,6 +30,10 @@ pub type Plan {
   pub readonly events: List<Event> = [],
 }
 
+pub fn Plan.library_name(self, library: LibraryId) -> Str { @libraries.key_at(Int(library)) }
+
+pub fn Plan.item_name(self, item: ItemId) -> Str { @items.key_at(Int(item)) }
+
 pub type Problem =
   | malformed(expected: Text)
   | bad_number(field: Text, low: Int, high: Int)

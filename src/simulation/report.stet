@@ -2,6 +2,7 @@
 import unicode
 import /src/holdings { Dispute, Holding }
 import /src/names { ItemId, LibraryId }
+import /src/nodes { Node }
 import /src/polls { Reception }
 import ./world { World, start, whole_days }
 
@@ -29,17 +30,23 @@ table describe(reception: Reception) -> Str {
   :uninvited     => "uninvited"
 }
 
-fn summary(world: World) -> Text {
-  traffic = world.network.traffic
-  polls = world.libraries.sum(library => library.node.poll_count)
-  audits = world.libraries.sum(library => library.node.audit_count)
+// The summary's rows for votes and for polls.
+pub fn poll_rows<T>(libraries: [T], node_of: fn(T) -> read Node) -> (List<Text>, List<Text>) {
+  polls = libraries.sum(library => node_of(library).poll_count)
+  audits = libraries.sum(library => node_of(library).audit_count)
   votes = Reception.all.map(reception => {
     (
-      world.libraries.sum(library => library.node.vote_counts.get(reception) else 0),
+      libraries.sum(library => node_of(library).vote_counts.get(reception) else 0),
       describe(reception),
     )
   })
 
+  (summary_row("Votes", votes), summary_row("Polls", [(polls, "started"), (audits, "conclusive")]))
+}
+
+fn summary(world: World) -> Text {
+  traffic = world.network.traffic
+  (votes, polls) = poll_rows(world.libraries, library => library.node)
   repairs = world.total(holding => holding.repairs.size)
   reversals = world.total(holding => holding.reversals.size)
   open = world.total(holding => holding.disputes.size)
@@ -53,8 +60,8 @@ fn summary(world: World) -> Text {
       (traffic.repeated, "repeated"),
       (traffic.delayed, "delayed"),
     ]),
-    summary_row("Votes", votes),
-    summary_row("Polls", [(polls, "started"), (audits, "conclusive")]),
+    votes,
+    polls,
     summary_row("Blocks", [
       (world.decay_count, "struck by decay"),
       (world.damaged_block_count(), "damaged at the end"),
@@ -87,7 +94,7 @@ fn format_list<Rank: Ordered + Plain>(
 }
 
 // The first day is day 0.
-fn day_of(moment: Moment) -> Int { whole_days(moment - start) }
+pub fn day_of(moment: Moment) -> Int { whole_days(moment - start) }
 
 fn repair_list(world: World, max_rows: Size) -> Text {
   var rows = List<Row<(Int, Int)>>()
@@ -177,6 +184,10 @@ fn dispute_row(
   }
 }
 
+pub fn last_audit_text(holding: Holding) -> Text {
+  if holding.last_audit is some(moment) { "day {day_of(moment)}" } else { "never" }
+}
+
 fn unaudited_since(holding: Holding) -> Moment { holding.last_audit else start }
 
 // An audit only checks the poller's copy, so an item has waited as long as its most neglected copy.
@@ -187,7 +198,7 @@ fn neglect_list(world: World, max_rows: Size) -> Text {
       else panic("a scenario has at least one library")
     holding = worst.node.holdings[item]
     wait = world.now - unaudited_since(holding)
-    last_audit = if holding.last_audit is some(moment) { "day {day_of(moment)}" } else { "never" }
+    last_audit = last_audit_text(holding)
     Row {
       rank: (-wait.seconds(), number),
       cells: ["{item}", "{whole_days(wait)}", "{worst.node.id}", "{holding.edition}", last_audit],
