@@ -9,7 +9,12 @@ import /src/simulation/world { start }
 import ./history { Entry, Outcome }
 import ./plans { CopyId, Plan, Word }
 
-pub type Consortium { pub readonly nodes: List<Node>, pub readonly history: List<Entry> = [] }
+pub type Consortium {
+  pub readonly nodes: List<Node>,
+  pub readonly history: List<Entry> = [],
+  // Where each block's unreversed repairs are among its copy's, so that a reversal needn't search.
+  unreversed: Map<(CopyId, Int), List<Int>> = Map(),
+}
 
 pub fn Consortium.new(plan: Plan, config: Config) -> Consortium {
   var collections = List.filled(plan.libraries.size, List<Holding>())
@@ -55,6 +60,7 @@ pub fn Consortium.deliver(edit self, take envelope: Envelope, now: Moment) -> En
   if polled is some((id, known)) and @holding(id).repairs.get(known) is some(repair) {
     outcome =
       Outcome.rewritten(repair.block, repair.replaced, repair.installed, :repair(repair.backers))
+    @unreversed.get_or_insert((id, repair.block), []).push(known)
     @history.push(Entry { at: now, id, outcome })
   }
 
@@ -86,7 +92,13 @@ pub fn Consortium.recatalog(edit self, id: CopyId, edition: Edition, now: Moment
 }
 
 pub fn Consortium.reverse(edit self, id: CopyId, block: Int, now: Moment) -> Bool {
-  index = newest_unreversed(@holding(id), block) else return false
+  edit indexes = @unreversed.get((id, block)) else return false
+  newest = indexes.pop() else return false
+  @reverse_repair(id, newest, now)
+}
+
+fn Consortium.reverse_repair(edit self, id: CopyId, index: Int, now: Moment) -> Bool {
+  block = @holding(id).repairs[index].block
   before = @holding(id).blocks[block]
   known = @holding(id).disputes.size
   if not @nodes[Int(id.library)].apply_ruling(id.item, :reverse_repair(index), now) { return false }
@@ -107,12 +119,4 @@ fn Consortium.record_disputes(edit self, id: CopyId, known: Size, now: Moment) {
     dispute = @holding(id).disputes.value_at(position)
     @history.push(Entry { at: now, id, outcome: :disputed(dispute.block, dispute.camps) })
   }
-}
-
-fn newest_unreversed(holding: Holding, block: Int) -> Int? {
-  for index, repair in reverse holding.repairs {
-    if repair.block == block and not holding.reversals.has(index) { return index }
-  }
-
-  none
 }
