@@ -2,7 +2,7 @@
 // messages that arrive, and returns the messages to send.
 import random { Rng }
 import ./holdings {
-  Holding, WantedBlocks, describes, has_every_backer, is_acted_on, is_audit_of, is_prefix,
+  Holding, Repair, WantedBlocks, describes, has_every_backer, is_acted_on, is_audit_of, is_prefix,
   is_reversed, is_reversible, needs_repair,
 }
 import ./messages { BlockRequest, Envelope, Message }
@@ -173,6 +173,15 @@ spec fn is_repaired(before: Holding, after: Holding, block: Int) -> Bool {
     and after.blocks.get(block) != before.blocks.get(block)
 }
 
+spec fn is_record_of(repair: Repair, before: Holding, after: Holding) -> Bool {
+  before.blocks.get(repair.block) == repair.replaced
+    and after.blocks.size == before.blocks.size
+    and every block in 0..before.blocks.size {
+      after.blocks[block]
+        == if block == repair.block { repair.installed } else { before.blocks[block] }
+    }
+}
+
 // The round's votes are ready to be judged: all who were invited have answered, or time is up.
 spec fn is_voting_over(round: Round, now: Moment) -> Bool {
   round.phase is :voting
@@ -209,6 +218,8 @@ pub fn Node.new(
 
   claim result.round is none
   claim result.id == id and result.roster == roster
+  claim every holding in collection { result.holdings.has(holding.item) }
+  claim every _, holding in result.holdings { collection.has(holding) }
 
   var by_item = Map<ItemId, Holding>()
   for holding in take collection { by_item.put(holding.item, holding) }
@@ -339,6 +350,16 @@ pub fn Node.receive(edit self, sender: LibraryId, take message: Message, now: Mo
       left.has(block)
         or @holdings[item].blocks.get(block) != (old @holdings)[item].blocks.get(block)
     }
+  }
+
+  // A message changes a copy only by a repair, whose record says exactly what changed.
+  claim every item, before in old @holdings {
+    @holdings.get(item) is some(after)
+      and if after.repairs.get(before.repairs.size) is some(repair) {
+        (old @round)?.poll.item == item and is_record_of(repair, before, after)
+      } else {
+        after.blocks == before.blocks
+      }
   }
 
   claim is_truthful_reply(result, message, old @holdings)

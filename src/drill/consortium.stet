@@ -6,34 +6,71 @@ import /src/names { Edition, LibraryId }
 import /src/nodes { Config, Node }
 import /src/rosters { Roster }
 import /src/simulation/world { start }
-import ./history { Entry, Outcome }
-import ./plans { CopyId, Plan, Word }
+import ./history { Entry, Outcome, accounts_for }
+import ./plans { CopyId, Hold, Plan, Word }
 
 pub type Consortium {
   pub readonly nodes: List<Node>,
   pub readonly history: List<Entry> = [],
   // Where each block's unreversed repairs are among its copy's, so that a reversal needn't search.
   unreversed: Map<(CopyId, Int), List<Int>> = Map(),
+  holds: ProofOnly<Map<CopyId, Hold>>,
+}
+  claim is_accounted_for(@holds, @history, @nodes)
+  claim every method { identical(@holds, old @holds) }
+
+// The history accounts for every change to every copy.
+pub spec fn is_accounted_for(holds: Map<CopyId, Hold>, history: [Entry], nodes: [Node]) -> Bool {
+  every id, hold in holds {
+    nodes.get(Int(id.library)) is some(node)
+      and node.holdings.get(id.item) is some(holding)
+      and accounts_for(history, id, hold, holding)
+  }
+}
+
+spec fn is_as_held(holding: Holding, library: LibraryId, plan: Plan) -> Bool {
+  plan.holds.get(CopyId { library, item: holding.item }) is some(hold)
+    and holding.edition == hold.edition
+    and holding.blocks == hold.words
 }
 
 pub fn Consortium.new(plan: Plan, config: Config) -> Consortium {
   var collections = List.filled(plan.libraries.size, List<Holding>())
   for id, hold in plan.holds {
+    invariant every position in 0..collections.size {
+      every holding in collections[position] { is_as_held(holding, LibraryId(position), plan) }
+    }
+
+    invariant every done, _ in plan.holds {
+      _rest.has(done)
+        or (collections.get(Int(done.library)) is some(collection)
+          and any holding in collection { holding.item == done.item })
+    }
+
     collections[Int(id.library)].push(Holding(id.item, hold.edition, hold.words))
   }
 
   roster = Roster(plan.libraries.size)
   var nodes = List<Node>()
-  for position, collection in take collections {
+  for position, collection in collections {
+    invariant nodes.size == position
+    invariant every done in 0..position {
+      (every holding in collections[done] { nodes[done].holdings.has(holding.item) })
+        and every _, holding in nodes[done].holdings { is_as_held(holding, LibraryId(done), plan) }
+    }
+
     nodes.push(Node(LibraryId(position), config, roster, collection, start))
   }
 
-  Consortium { nodes }
+  Consortium { nodes, holds: proof_only(plan.holds) }
 }
 
-pub fn Consortium.holding(self, id: CopyId) -> read Holding {
-  @nodes[Int(id.library)].holdings[id.item]
+// A method uses this between a change and its entry, since it may not pass on self until then.
+fn holding_at(nodes: [Node], id: CopyId) -> read Holding {
+  nodes[Int(id.library)].holdings[id.item]
 }
+
+pub fn Consortium.holding(self, id: CopyId) -> read Holding { holding_at(@nodes, id) }
 
 fn Consortium.polled_copy(self, library: LibraryId) -> CopyId? {
   CopyId { library, item: try @nodes[Int(library)].polled_item() }
@@ -57,7 +94,7 @@ pub fn Consortium.deliver(edit self, take envelope: Envelope, now: Moment) -> En
   Envelope { sender, recipient, message } = take envelope
   polled = @polled_copy(recipient).map(id => (id, @holding(id).repairs.size))
   reply = @nodes[Int(recipient)].receive(sender, message, now)
-  if polled is some((id, known)) and @holding(id).repairs.get(known) is some(repair) {
+  if polled is some((id, known)) and holding_at(@nodes, id).repairs.get(known) is some(repair) {
     outcome =
       Outcome.rewritten(repair.block, repair.replaced, repair.installed, :repair(repair.backers))
     @unreversed.get_or_insert((id, repair.block), []).push(known)
@@ -103,7 +140,7 @@ fn Consortium.reverse_repair(edit self, id: CopyId, index: Int, now: Moment) -> 
   known = @holding(id).disputes.size
   if not @nodes[Int(id.library)].apply_ruling(id.item, :reverse_repair(index), now) { return false }
 
-  outcome = Outcome.rewritten(block, before, @holding(id).blocks[block], :reversal)
+  outcome = Outcome.rewritten(block, before, holding_at(@nodes, id).blocks[block], :reversal)
   @history.push(Entry { at: now, id, outcome })
   @record_disputes(id, known, now)
   true

@@ -6,7 +6,7 @@ import /src/nodes { Config }
 import /src/simulation/scenario { Days, Scenario }
 import /src/simulation/world { start }
 import /src/verdicts { Majority, Policy, Quorum }
-import ./consortium { Consortium }
+import ./consortium { Consortium, is_accounted_for }
 import ./links { Links }
 import ./plans { Event, Plan }
 
@@ -30,6 +30,8 @@ type Rehearsal {
 }
 
 pub fn run(plan: Plan, settings: Settings) -> Consortium {
+  claim is_accounted_for(plan.holds, result.history, result.nodes)
+
   config = Config {
     policy: Policy { quorum: settings.quorum, majority: settings.majority },
     sample_size: plan.libraries.size - 1,
