@@ -39,6 +39,21 @@ fn run_drawn() -> u8 {
 }
 
 fn run_written() -> u8 {
+  // A drill with a mistake, or one that can't be read, prints only the error.
+  claim if plans.parse failed _ or io.read_text failed _ {
+    result == 2 and io.write_stdout never called and io.report.calls.size == 1
+  }
+
+  claim never uses Stdout except [cli.read, cli.report, io.write_stdout]
+
+  // The drill that's run is the one that the user wrote, with the settings that they asked for.
+  claim before rehearsal.run(chosen_plan, chosen_settings) {
+    (any plans.parse returned parsed { identical(parsed, chosen_plan) })
+      and any cli.read<Command> returned given {
+        given is :drill(_, asked) and asked == chosen_settings
+      }
+  }
+
   :drill(file, settings) = cli.read<Command>("audit") catch e { return cli.report(e) }
   text = io.read_text(file.path()) catch e { return io.report(2, "audit: {e}") }
   plan = plans.parse(text) catch mistake { return io.report(2, "audit: {mistake}") }

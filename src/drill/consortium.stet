@@ -15,9 +15,13 @@ pub type Consortium {
   // Where each block's unreversed repairs are among its copy's, so that a reversal needn't search.
   unreversed: Map<(CopyId, Int), List<Int>> = Map(),
   holds: ProofOnly<Map<CopyId, Hold>>,
+  config: ProofOnly<Config>,
 }
   claim is_accounted_for(@holds, @history, @nodes)
-  claim every method { identical(@holds, old @holds) }
+  claim every position in 0..@nodes.size {
+    Int(@nodes[position].id) == position and @nodes[position].config == @config
+  }
+  claim every method { identical(@holds, old @holds) and @config == old @config }
 
 // The history accounts for every change to every copy.
 pub spec fn is_accounted_for(holds: Map<CopyId, Hold>, history: [Entry], nodes: [Node]) -> Bool {
@@ -62,7 +66,7 @@ pub fn Consortium.new(plan: Plan, config: Config) -> Consortium {
     nodes.push(Node(LibraryId(position), config, roster, collection, start))
   }
 
-  Consortium { nodes, holds: proof_only(plan.holds) }
+  Consortium { nodes, holds: proof_only(plan.holds), config: proof_only(config) }
 }
 
 // A method uses this between a change and its entry, since it may not pass on self until then.
@@ -91,6 +95,12 @@ pub fn Consortium.tick(
 
 // Returns the reply, if there is one.
 pub fn Consortium.deliver(edit self, take envelope: Envelope, now: Moment) -> Envelope? {
+  // A reply goes back to the library that asked, under the name of the one that answered.
+  claim if result is some(sent) {
+    last Node.receive(node, asker, _, _) returned some(answer)
+      and sent == Envelope { sender: node.id, recipient: asker, message: answer }
+  }
+
   Envelope { sender, recipient, message } = take envelope
   polled = @polled_copy(recipient).map(id => (id, @holding(id).repairs.size))
   reply = @nodes[Int(recipient)].receive(sender, message, now)

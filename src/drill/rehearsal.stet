@@ -1,14 +1,15 @@
 // Runs a drill an hour at a time.
 import cli
 import random { Rng }
+import /src/messages { Envelope }
 import /src/names { LibraryId }
-import /src/nodes { Config }
+import /src/nodes { Config, Node, Ruling }
 import /src/simulation/scenario { Days, Scenario }
 import /src/simulation/world { start }
 import /src/verdicts { Majority, Policy, Quorum }
 import ./consortium { Consortium, is_accounted_for }
 import ./links { Links }
-import ./plans { Event, Plan }
+import ./plans { Action, CopyId, Event, Plan }
 
 const usual = Scenario {}
 
@@ -29,8 +30,43 @@ type Rehearsal {
   rng: Rng,  // This only shuffles a poll's invitations, which the links put back in order.
 }
 
+spec fn calls_for(action: Action, id: CopyId, ruling: Ruling) -> Bool {
+  match ruling {
+    :close_dispute(block) => action == :close(id, block)
+    :recatalog(edition) => action == :recatalog(id, edition)
+    :reverse_repair(_) => action is :reverse(named, _) and named == id
+  }
+}
+
 pub fn run(plan: Plan, settings: Settings) -> Consortium {
   claim is_accounted_for(plan.holds, result.history, result.nodes)
+  claim every node in result.nodes {
+    node.config.policy.quorum == settings.quorum
+      and node.config.policy.majority == settings.majority
+      and node.config.sample_size == plan.libraries.size - 1
+      and node.config.poll_interval == 24h * settings.poll_days
+  }
+
+  // A drill can't bypass a node's rules. No node is swapped for a new one, each hears only what the
+  // links deliver, and the only damage and rulings are those that were written.
+  claim never uses Node.new except [Consortium.new]
+  claim Consortium.new.calls.size <= 1
+  claim before Node.receive(node, sender, message, _) {
+    last Links.next_arrival returned some(arrived)
+      and arrived == Envelope { sender, recipient: node.id, message }
+  }
+
+  claim before Node.decay(node, item, block, word) {
+    any event in plan.events {
+      event.action == :damage(CopyId { library: node.id, item }, block, word)
+    }
+  }
+
+  claim before Node.apply_ruling(node, item, ruling, _) {
+    any event in plan.events {
+      calls_for(event.action, CopyId { library: node.id, item }, ruling)
+    }
+  }
 
   config = Config {
     policy: Policy { quorum: settings.quorum, majority: settings.majority },
