@@ -7,7 +7,7 @@ curator. Every repair can be reversed. If other editions leave a poll short of v
 later polls invite twice as many peers.
 
 This project has the rules that a node follows, and a command that runs many nodes through decay,
-crashes and an unreliable network.
+crashes and an unreliable network. It draws those by chance, or follows a drill that you write.
 
 ## Running it
 
@@ -15,6 +15,7 @@ crashes and an unreliable network.
     tmp/main --rows 3
     tmp/main --loss 0.4 --repeat 0.5 --crash 0.1                # a bad year
     tmp/main --revised 1 --miscataloged 1 --curator-days 1000   # mixed-up editions, and no curator
+    tmp/main drill drill.txt --days 3                           # your own scenario: see below
     tmp/main --help
 
 The same options always give the same run, and `--seed` picks another. The first run above prints:
@@ -69,6 +70,79 @@ take about 140 MB in items of 8 blocks, and up to 460 MB in tiny or huge items. 
 and dispute takes about 1 KB more. A poll's time grows with the square of the peers that it invites,
 so a very rare edition slows a run of many thousands of libraries.
 
+## Writing a drill
+
+`tmp/main drill FILE` rehearses your own holdings, outages and rulings under the same node rules,
+with no chance and no simulated curators. It takes only `--days`, `--poll-days`, `--quorum` and
+`--majority`, with the usual defaults. With this in drill.txt:
+
+    # Fir holds the second edition, cataloged as the first.
+    hold oak gazette 1 cover news
+    hold elm gazette 1 cover news
+    hold ash gazette 1 cover news
+    hold fir gazette 1 cover erratum
+    hold yew gazette 2 cover erratum
+    at 0 9 reverse fir gazette 1
+    at 1 9 recatalog fir gazette 2
+    at 1 9 close fir gazette 1
+    at 1 9 close fir gazette 1
+
+`tmp/main drill drill.txt --days 3` prints:
+
+    Votes  32 counted, 28 for other editions, 0 repeated, 0 too late, 0 uninvited
+    Polls  15 started, 8 conclusive
+
+    History
+    day  hour  library  item     block  event
+    0    4     fir      gazette  1      repaired: erratum -> news, backed by oak elm ash
+    0    9     fir      gazette  1      reversed: news -> erratum
+    0    9     fir      gazette  1      disputed: fir / oak elm ash
+    1    9     fir      gazette  -      recataloged: 1 -> 2
+    1    9     fir      gazette  1      closed
+    1    9     fir      gazette  1      refused: line 10
+
+    Copies, longest without an audit first
+    library  item     edition  last audit  owed  disputed  words
+    fir      gazette  2        never       -     -         cover erratum
+    yew      gazette  2        never       -     -         cover erratum
+    oak      gazette  1        day 1       -     -         cover news
+    elm      gazette  1        day 1       -     -         cover news
+    ash      gazette  1        day 1       -     -         cover news
+
+`hold LIBRARY ITEM EDITION WORD...` declares a copy, with a word for each block.
+`at DAY HOUR EVENT` schedules one of these, in any order, naming only what earlier lines hold:
+
+| Event | What happens |
+|-|-|
+| `damage LIBRARY ITEM BLOCK WORD` | The block silently becomes that word, even during an outage. |
+| `crash LIBRARY HOURS` | The library runs again that many hours later. This never shortens an outage. |
+| `link FROM TO DELAY...` | From now on, each message sent that way arrives once after each delay, in hours. With no delays, it's lost. Links begin with one delay of 1. |
+| `close LIBRARY ITEM BLOCK` | The block's dispute is closed. |
+| `recatalog LIBRARY ITEM EDITION` | The copy is cataloged as that edition. |
+| `reverse LIBRARY ITEM BLOCK` | The block's newest unreversed repair is reversed. |
+
+The last three are rulings. One is refused, and changes nothing, if the library is down or there's
+nothing to close or reverse. Events past the run's end don't happen.
+
+A drill is UTF-8 text, with spaces or tabs between its fields. Blank lines are skipped, and so are
+those whose first field begins with `#`. Days and blocks count from 0, and HOUR is 0 to 23. Other
+numbers start at 1, and none exceeds 1000000.
+
+Libraries are ordered by their first `hold`. Each one's first poll is due at day 0, hour 0, and its
+items take turns in `hold` order. A poll invites every other library, and one without the item stays
+silent. Each hour, events happen first, in the order written. Then messages arrive: by recipient,
+then by sender, then as sent. Then each running library, in order, does what's due.
+
+The history has every damage, repair, dispute and ruling. Backers and sides are in the order that
+their votes arrived, with the poller first in a dispute. `owed` and `disputed` are lists of blocks.
+
+A drill with a mistake, even past the run's end, exits with 2 and only explains the first such line.
+One that can't be read, or has no `hold`, exits with 2 as well.
+
+Nothing limits a drill's size. Since every poll invites everyone, a year takes about 3 s for 100
+libraries, and so does a single day for 1,000. Each copy takes about 1 KB, and so does each line of
+the history. A message takes memory for each of its link's delays.
+
 ## How sure it is
 
 Two blocks count as the same if their SHA-256 digests are. The network is trusted to say who sent a
@@ -103,11 +177,21 @@ being repaired into another edition.
   with an answer for another edition. Only recataloging it as another edition undoes that.
 - No message or ruling makes a node panic as it handles it, and nor does judging any set of votes.
 
-**Proved of the simulation:**
+**Proved of a drawn run:**
 - Every node's settings are the quorum, majority, sample size and poll interval in the parsed
   options, for the whole run.
 - A node hears only what the network hands over, under the sender's name that's on it.
 - The curators never change a block that has the bytes that its library first collected.
+
+**Proved of a drill,** from the parsed file to the history and copies that the report is given:
+- The history accounts for every change. Replayed on the starting copies, each OLD is what was
+  there, and the result is exactly the final editions and words.
+- Apart from `damage`, a drill can't bypass a node's rules. The nodes are those above, with the
+  settings in the parsed options, and none is swapped for a new one. Each hears only what the links
+  hand over, under the sender's name that's on it. Any damage or ruling is one that the drill has
+  for that copy.
+- If the file can't be read, or the parser finds a mistake, the command reports one error, writes
+  nothing to standard output, and exits with 2.
 
 **Only tested:**
 - That the digest is the SHA-256 of the whole block. The proofs take that function as it is.
@@ -117,10 +201,13 @@ being repaired into another edition.
 - Which libraries a dispute or a repair names, and the counts of votes and audits.
 - That the network hands over only what was sent, and its faults. The simulated crashes and disks,
   the rest of what the curators do, the parsing of the options, and the report.
+- In a drill: the parsing, and that it finds every mistake. That each event happens once and on
+  time, the outages, the links and the order of arrivals. Which repair a `reverse` picks. The
+  history's times, causes, names, disputes, closings and refusals, and the printing of the report.
 
 **Checked at run time:** the indexes and arithmetic that the compiler can't prove safe, in a node's
-tick and in the simulation. The proofs about those cover the calls that return, and no proof covers
-running out of memory.
+tick, in a drawn run and in a drill. The proofs about those cover the calls that return, and no
+proof covers running out of memory.
 
 ## Where things are
 
@@ -131,6 +218,10 @@ running out of memory.
 | verdicts.stet | what the votes say about a block |
 | holdings.stet | a copy of an item, with its repairs, reversals and disputes |
 | nodes.stet, messages.stet | what a node sends, and what it does with what arrives |
-| simulation/ | the network, libraries, curators and report |
+| simulation/ | a drawn run's network, libraries, curators and report |
+| drill/plans.stet | how a drill is read |
+| drill/rehearsal.stet, drill/links.stet | a drill's hours, outages and network |
+| drill/consortium.stet, drill/history.stet | a drill's nodes, and the record of what changes their copies |
+| drill/debrief.stet | a drill's report |
 
 NOTES.md has the decisions that SPEC.md left open.

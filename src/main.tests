@@ -383,6 +383,7 @@ test "a drill's damage is repaired, and an item that few hold is never audited" 
   })
 }
 
+// If this run changes, so must README.md, which shows it.
 test "a drill reverses a repair, recatalogs the copy, and closes its dispute once" with scenarios {
   with_tool(() => {
     drill = """

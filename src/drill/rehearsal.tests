@@ -99,3 +99,14 @@ test "an event happens in the run's last hour, but no later" {
   consortium = run_smudged("at 1 0 close oak gazette 0\nat 0 23 close oak gazette 0")
   expect consortium.oaks_history()[1..] == [(23, Outcome.refused(0, 6))]
 }
+
+test "a block that's damaged again during its fetch gets that word back from a reversal" {
+  lines = "at 0 3 damage oak gazette 0 torn\nat 0 5 reverse oak gazette 0"
+  expected: List<(Int, Outcome)> = [
+    (3, :rewritten(0, "smudge".bytes, "torn".bytes, :damage)),
+    (4, :rewritten(0, "torn".bytes, "news".bytes, :repair(libraries([1, 2, 3])))),
+    (5, :rewritten(0, "news".bytes, "torn".bytes, :reversal)),
+    (5, :disputed(0, [libraries([0]), libraries([1, 2, 3])])),
+  ]
+  expect run_smudged(lines).oaks_history() == expected
+}
