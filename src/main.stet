@@ -46,7 +46,7 @@ fn run_written() -> u8 {
 
   claim never uses Stdout except [cli.read, cli.report, io.write_stdout]
 
-  // The drill that's run is the one that the user wrote, with the settings that they asked for.
+  // The drill that's run is the one that was parsed, with the settings that the user asked for.
   claim before rehearsal.run(chosen_plan, chosen_settings) {
     (any plans.parse returned parsed { identical(parsed, chosen_plan) })
       and any cli.read<Command> returned given {
