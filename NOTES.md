@@ -1,8 +1,10 @@
 # Notes
 
 ## Open questions about the spec
-- **May a drill's words be any bytes?** I took a drill to be UTF-8 text, so any other file counts as
-  unreadable.
+- **May a request for a poll cut a fetch short?** The ticket has it drop any poll in progress, but
+  it's not a ruling, so rule 8 forbids that while a block is missing and only its first backer has
+  been asked. I kept rule 8: such a request is refused. In a drill, that's at most the 4 hours after
+  a fetch starts. If the request should win, rule 8 needs a third exception.
 
 ## Rules that must always hold
 1. My block is replaced only when enough different libraries, and a strong majority, agree on the
@@ -23,6 +25,8 @@
     was there, and the result is exactly the final editions and words.
 12. Apart from `damage`, a drill can't bypass a node's rules.
 13. A drill with a mistake prints only the error.
+14. Requests for polls never change the order in which a library's items take their regular turns.
+15. A refused request changes nothing but the history.
 
 ## Other rules
 - By default a repair takes 3 peers, who also hold 75% of the copies compared. The poller's own copy
@@ -45,7 +49,7 @@
 - If voting ends with fewer counted votes than the quorum, and an invited peer's answer was for
   another edition, that library's later polls about that item invite twice as many peers as this one
   did, or every peer. This can repeat. Nothing else widens a poll: not silence alone, a late or
-  repeated vote, or a poll that a crash or a ruling cut short.
+  repeated vote, or a poll that a crash, a ruling or a request for another poll cut short.
 - The wider number survives crashes and successful audits. It goes back to `--sample` only when the
   copy is recataloged as another edition. A wider poll draws its peers as a larger `--sample` would.
 - Voting lasts until all who were invited have answered, or 12 hours. Fetching has 12 hours more.
@@ -73,6 +77,7 @@
   long as its most neglected copy has.
 - `drill` has to be the first argument. A drill's numbers are plain digits, with no sign. A
   byte-order mark at its start is skipped.
+- A drill is UTF-8 text. Any other file counts as unreadable.
 - A drill's names and words are compared and printed exactly as they're written, even if they have
   control characters. A `#` that doesn't begin a line's first field is an ordinary character.
 - Damage that leaves the same word, and a recatalog as the same edition, are listed like any other.
@@ -81,3 +86,7 @@
   crashes.
 - In a reversal's dispute, the poller sides with the bytes that it gets back. They differ from those
   that were outvoted if the block was damaged again during the fetch.
+- A poll that a request drops before its votes are judged finds nothing: no audit, dispute or owed
+  repair. That includes the hour of its deadline, since events come first and votes may still come.
+- A requested poll counts as started even if a crash, a ruling or another request ends it before its
+  invitations go out. It isn't tried again, and nor is a refused request.
