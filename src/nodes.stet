@@ -37,7 +37,8 @@ pub type Node {
   pub readonly audit_count: Size = 0,
   pub readonly vote_counts: Map<Reception, Int> = Map(),
   roster: Roster,
-  next_poll_at: Moment,
+  turn_count: Size = 0,  // how many of its polls were regular ones, and not requested
+  next_poll_at: Moment,  // when the next regular poll is due
   round: Round? = none,
 }
   claim @roster.has(@id)
@@ -287,7 +288,7 @@ pub fn Node.tick(edit self, now: Moment, edit rng: Rng) -> List<Envelope> {
   }
 
   @end_phase_if_due(now)
-  if @round is none and now >= @next_poll_at { @start_poll(now, edit rng) }
+  if @round is none and now >= @next_poll_at { @start_regular_poll(now, edit rng) }
 
   // A round that has made a second attempt is either over or untouched.
   prove if @round is some(open) and open.attempt >= 2 { identical(@round, old @round) }
@@ -450,6 +451,17 @@ pub fn Node.apply_ruling(edit self, item: ItemId, ruling: Ruling, now: Moment) -
   true
 }
 
+// Starts an extra poll for an operator, in place of any that's in progress. The next tick sends its
+// invitations. Returns false if there's no such item, or if the node would be giving up on a block
+// before it has asked every backer, which only a crash or a ruling may make it do.
+pub fn Node.request_poll(edit self, item: ItemId, now: Moment, edit rng: Rng) -> Bool {
+  if not @holdings.has(item) { return false }
+  if @round is some(round) and round.has_unasked_backers() { return false }
+
+  @start_poll(item, now, edit rng)
+  true
+}
+
 // Damages the node's disk, without the node knowing. This is for the simulation.
 pub fn Node.decay(edit self, item: ItemId, block: Int, take bytes: List<u8>) {
   // Decay is let off the rule about agreement for this one block alone.
@@ -466,16 +478,21 @@ pub fn Node.decay(edit self, item: ItemId, block: Int, take bytes: List<u8>) {
 }
 
 // Items take turns, so that one that can't be audited doesn't crowd out the rest.
-fn Node.start_poll(edit self, now: Moment, edit rng: Rng) {
+fn Node.start_regular_poll(edit self, now: Moment, edit rng: Rng) {
   if @holdings.is_empty() { return }
 
-  holding = @holdings.value_at(@poll_count % @holdings.size)
+  @start_poll(@holdings.key_at(@turn_count % @holdings.size), now, edit rng)
+  @turn_count += 1
+  @next_poll_at = now + @config.poll_interval
+}
+
+fn Node.start_poll(edit self, item: ItemId, now: Moment, edit rng: Rng) {
+  holding = @holdings[item]
   invited = @roster.draw_peers(@id, holding.wider_sample else @config.sample_size, edit rng)
   id = PollId { poller: @id, number: @poll_count + 1 }
   poll = Poll(id, holding.item, holding.edition, holding.blocks.size, invited)
 
   @poll_count = id.number
-  @next_poll_at = now + @config.poll_interval
   @round = Round { poll, phase: :voting, ends_at: now + voting_time, send_at: now }
 }
 
@@ -491,8 +508,7 @@ fn Node.end_phase_if_due(edit self, now: Moment) {
   match round.phase {
     :voting => @close_poll(now)
     // The ticks were so far apart that only the first backer has been asked.
-    :fetching(_) if round.is_waiting() and round.attempt < 2 =>
-      round.ends_at = now + resend_interval
+    :fetching(_) if round.has_unasked_backers() => round.ends_at = now + resend_interval
     :fetching(_) => @round = none
   }
 }
@@ -530,6 +546,10 @@ fn Round.is_waiting(self) -> Bool {
     :voting => @poll.invited.any(peer => not @poll.answered.has(peer))
     :fetching(wanted) => not wanted.is_empty()
   }
+}
+
+fn Round.has_unasked_backers(self) -> Bool {
+  @phase is :fetching(_) and @is_waiting() and @attempt < 2
 }
 
 // Asks for all that the round is waiting for. After the first attempt at a block, all of its
