@@ -117,12 +117,24 @@ with no chance and no simulated curators. It takes only `--days`, `--poll-days`,
 | `damage LIBRARY ITEM BLOCK WORD` | The block silently becomes that word, even during an outage. |
 | `crash LIBRARY HOURS` | The library runs again that many hours later. This never shortens an outage. |
 | `link FROM TO DELAY...` | From now on, each message sent that way arrives once after each delay, in hours. With no delays, it's lost. Links begin with one delay of 1. |
+| `poll LIBRARY ITEM` | The library drops any poll in progress, and starts an extra one about that item. |
 | `close LIBRARY ITEM BLOCK` | The block's dispute is closed. |
 | `recatalog LIBRARY ITEM EDITION` | The copy is cataloged as that edition. |
 | `reverse LIBRARY ITEM BLOCK` | The block's newest unreversed repair is reversed. |
 
 The last three are rulings. One is refused, and changes nothing, if the library is down or there's
 nothing to close or reverse. Events past the run's end don't happen.
+
+`poll` is an operator's request, not a ruling. Its invitations go out when the library does what's
+due in that same hour, and from then on it's a poll like any other, in the counts too. It uses no
+item's turn, and doesn't change when the next regular poll is due. One that falls due meanwhile
+starts in the hour that the requested poll ends, and the one after is due `--poll-days` from then.
+A regular poll that was dropped has had its turn.
+
+A request is refused, and changes nothing, if the library is down. It's also refused if the library
+is fetching a block and hasn't yet asked every backer for it, since only a crash or a ruling may cut
+that short. A fetch that starts at hour 2 refuses requests in hours 3 and 4 if its blocks come at
+once, and up to hour 6 if they don't.
 
 A drill is UTF-8 text, with spaces or tabs between its fields. Blank lines are skipped, and so are
 those whose first field begins with `#`. Days and blocks count from 0, and HOUR is 0 to 23. Other
@@ -133,8 +145,10 @@ items take turns in `hold` order. A poll invites every other library, and one wi
 silent. Each hour, events happen first, in the order written. Then messages arrive: by recipient,
 then by sender, then as sent. Then each running library, in order, does what's due.
 
-The history has every damage, repair, dispute and ruling. Backers and sides are in the order that
-their votes arrived, with the poller first in a dispute. `owed` and `disputed` are lists of blocks.
+The history has every damage, repair, dispute, ruling and request. A request is listed as
+`poll requested` or `refused: line N`, with `-` for its block. Backers and sides are in the order
+that their votes arrived, with the poller first in a dispute. `owed` and `disputed` are lists of
+blocks.
 
 A drill with a mistake, even past the run's end, exits with 2 and only explains the first such line.
 One that can't be read, or has no `hold`, exits with 2 as well.

@@ -156,6 +156,14 @@ fn Consortium.reverse_repair(edit self, id: CopyId, index: Int, now: Moment) -> 
   true
 }
 
+// Returns whether the node took up the request.
+pub fn Consortium.request_poll(edit self, id: CopyId, now: Moment, edit rng: Rng) -> Bool {
+  if not @nodes[Int(id.library)].request_poll(id.item, now, edit rng) { return false }
+
+  @history.push(Entry { at: now, id, outcome: :poll_requested })
+  true
+}
+
 pub fn Consortium.refuse(edit self, id: CopyId, block: Int?, line: Int, now: Moment) {
   @history.push(Entry { at: now, id, outcome: :refused(block, line) })
 }

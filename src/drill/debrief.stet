@@ -63,6 +63,7 @@ fn describe(plan: Plan, outcome: Outcome) -> Text {
     :disputed(_, sides) => "disputed: {sides.map(side => names(plan, side)).join(" / ")}"
     :closed(_) => "closed"
     :recataloged(before, after) => "recataloged: {before} -> {after}"
+    :poll_requested => "poll requested"
     :refused(_, line) => "refused: line {line}"
   }
 }

@@ -10,15 +10,16 @@ pub type Outcome =
   | disputed(block: Int, sides: List<List<LibraryId>>)
   | closed(block: Int)
   | recataloged(before: Edition, after: Edition)
+  | poll_requested
   | refused(block: Int?, line: Int)
 
 pub data Entry { at: Moment, id: CopyId, outcome: Outcome }
 
-// A recatalog is about the whole copy.
+// A recatalog or a poll is about the whole copy.
 pub fn Outcome.block(self) -> Int? {
   match self {
     :rewritten(block, _, _, _) | :disputed(block, _) | :closed(block) => block
-    :recataloged(_, _) => none
+    :recataloged(_, _) | :poll_requested => none
     :refused(block, _) => block
   }
 }

@@ -19,6 +19,7 @@ pub type Action =
   | close(CopyId, block: Int)
   | recatalog(CopyId, Edition)
   | reverse(CopyId, block: Int)
+  | poll(CopyId)
 
 pub data Event { line: Int, at: Moment, action: Action }
 
@@ -137,6 +138,7 @@ fn Plan.parse_action(self, fields: [Str]) -> Action {
       id = @find_copy(library, item)
       :reverse(id, @find_block(id, block))
     }
+    ["poll", library, item] => :poll(@find_copy(library, item))
     else => fail Problem.malformed(event_form(fields[0]))
   }
 }
@@ -148,7 +150,8 @@ table event_form(name: Str) -> Str {
   "close"     => "close LIBRARY ITEM BLOCK"
   "recatalog" => "recatalog LIBRARY ITEM EDITION"
   "reverse"   => "reverse LIBRARY ITEM BLOCK"
-  else        => "damage, crash, link, close, recatalog or reverse"
+  "poll"      => "poll LIBRARY ITEM"
+  else        => "damage, crash, link, close, recatalog, reverse or poll"
 }
 
 fn parse_number(field: Str, digits: Str, low: Int, high: Int = max_number) -> Int {

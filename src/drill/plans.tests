@@ -21,6 +21,7 @@ test "each kind of event is read, with its line and its time" {
     ("close elm atlas 0", :close(atlas, 0)),
     ("recatalog elm atlas 1000000", :recatalog(atlas, Edition(1_000_000))),
     ("reverse oak gazette 01", :reverse(gazette, 1)),
+    ("poll elm atlas", :poll(atlas)),
   ]
   for (text, action) in cases {
     expect parse("{holds}at 1000000 23 {text}").events
@@ -48,7 +49,7 @@ test "a line with a mistake is refused, and the first such line is the one that'
     ("hold ash atlas 0 x", "the EDITION must be a number from 1 to 1000000"),
     ("hold elm atlas 1 x", "library elm already holds atlas"),
     ("at 0 0", `expected "at DAY HOUR EVENT"`),
-    ("at 0 0 flood oak", `expected "damage, crash, link, close, recatalog or reverse"`),
+    ("at 0 0 flood oak", `expected "damage, crash, link, close, recatalog, reverse or poll"`),
     ("at -0 0 crash oak 1", "the DAY must be a number from 0 to 1000000"),
     ("at 1000001 0 crash oak 1", "the DAY must be a number from 0 to 1000000"),
     ("at 0 24 crash oak 1", "the HOUR must be a number from 0 to 23"),
@@ -73,6 +74,10 @@ test "a line with a mistake is refused, and the first such line is the one that'
     ("at 0 0 reverse elm atlas", `expected "reverse LIBRARY ITEM BLOCK"`),
     ("at 0 0 recatalog elm atlas 1000001", "the EDITION must be a number from 1 to 1000000"),
     ("at 0 0 recatalog elm atlas", `expected "recatalog LIBRARY ITEM EDITION"`),
+    ("at 0 0 poll elm", `expected "poll LIBRARY ITEM"`),
+    ("at 0 0 poll elm atlas 0", `expected "poll LIBRARY ITEM"`),
+    ("at 0 0 poll oak atlas", "no earlier line has library oak hold atlas"),
+    ("at 0 0 poll yew atlas", "no earlier line has library yew hold anything"),
   ] {
     expect mistake_in("{holds}{line}\nhold yew atlas 1 x\nnonsense") == "line 3: {explanation}"
   }

@@ -115,7 +115,13 @@ fn Rehearsal.carry_out(edit self, event: Event) {
       is_done = @is_running(id.library) and @consortium.reverse(id, block, @now)
       if not is_done { @consortium.refuse(id, block, event.line, @now) }
     }
+    :poll(id) => @request_poll(id, event.line)
   }
+}
+
+fn Rehearsal.request_poll(edit self, id: CopyId, line: Int) {
+  is_done = @is_running(id.library) and @consortium.request_poll(id, @now, edit @rng)
+  if not is_done { @consortium.refuse(id, none, line, @now) }
 }
 
 // Stops at the start of that hour, before its messages arrive.
