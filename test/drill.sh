@@ -18,6 +18,11 @@ expect_count 1 'repaired: smudge -> news, backed by library0 .* library299$'
 "$PROGRAM" drill items.txt > out
 expect_count 100000 ' never '
 
+{ cat items.txt; for_each 49999 'at & 9 poll oak item&'; } > requests.txt
+"$PROGRAM" drill requests.txt --days 50000 > out
+expect_count 50000 'poll requested$'
+expect_count 1 '^Polls  150,000 started'
+
 {
   for library in elm ash yew; do echo hold $library gazette 1 $(for_each 99999 news); done
   echo hold oak gazette 1 $(for_each 99999 smudge)

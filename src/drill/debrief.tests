@@ -47,17 +47,18 @@ fn draw_drill(edit rng: Rng) -> Text {
     }
   }
 
-  for _ in 0..60 {
+  for _ in 0..75 {
     position = rng.below(5)
     (library, peer) = (holders[position], holders[(position + rng.between(1, 4)) % 5])
     held = "{library} {if rng.chance(0.7) { "gazette" } else { "atlas" }}"
     delays = List.filled_by(rng.below(4), _ => "{rng.between(1, 5)}").join(" ")
-    event = match rng.below(12) {
+    event = match rng.below(15) {
       0 => "crash {library} {rng.between(1, 12)}"
       1 => "link {library} {peer} {delays}"
       2 => "recatalog {held} {rng.between(1, 2)}"
       3..=5 => "close {held} {rng.below(2)}"
       6..=8 => "reverse {held} {rng.below(2)}"
+      9..=11 => "poll {held}"
       else => "damage {held} {rng.below(2)} w{rng.below(3)}"
     }
 
@@ -88,7 +89,7 @@ test "the printed history, replayed on the holds, gives the printed copies" (see
     (block, event) = (fields[4], fields[5])
     edit replaced = reversible.get_or_insert(fields[2..5], [])
     match event {
-      "damaged:" | "refused:" => {}
+      "damaged:" | "poll" | "refused:" => {}
       "repaired:" => {
         backers = Set.of(fields[11..])
         expect backers.size == fields.size - 11 >= 2 and not backers.has(fields[2])
@@ -119,6 +120,23 @@ test "the printed history, replayed on the holds, gives the printed copies" (see
   }
 }
 
+test "a drill runs the same without its refused requests, apart from their entries" (seed: Int) {
+  var rng = random.new(seed)
+  drill = draw_drill(edit rng)
+  whole = run(parse(drill), lenient)
+  var lines = drill.lines(), others = List<Entry>()
+  for entry in whole.history {
+    if entry.outcome is :refused(_, line) and lines[line - 1].contains(" poll ") {
+      lines[line - 1] = ""
+    } else {
+      others.push(entry)
+    }
+  }
+
+  trimmed = run(parse(lines.join("\n")), lenient)
+  expect trimmed.nodes == whole.nodes and trimmed.history == others
+}
+
 test "the drawn drills have every kind of entry in their histories" {
   var rng = random.new(1), kinds = Set<Text>()
   for _ in 0..3 {
@@ -126,5 +144,5 @@ test "the drawn drills have every kind of entry in their histories" {
     kinds.extend(history.map(line => fields_of(line)[5]))
   }
 
-  expect kinds.size == 7
+  expect kinds.size == 8
 }

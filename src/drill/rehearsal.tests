@@ -110,3 +110,50 @@ test "a block that's damaged again during its fetch gets that word back from a r
   ]
   expect run_smudged(lines).oaks_history() == expected
 }
+
+test "a request is refused while a fetch has asked only its first backer" {
+  early = each(3, 4)
+  expected: List<(Int, Outcome)> = [
+    (early, :refused(none, 5)),
+    (4, repair_by([1, 2, 3])),
+    (5, :poll_requested),
+  ]
+  expect run_smudged("at 0 {early} poll oak gazette\nat 0 5 poll oak gazette").oaks_history()
+    == expected
+}
+
+test "a request drops a fetch that has asked every backer, and its block stays owed" {
+  lines =
+    "hold oak atlas 1 north\nat 0 3 link elm oak\nat 0 6 poll oak atlas\nat 0 7 poll oak atlas"
+  consortium = run_smudged(lines)
+  expect consortium.history.map(entry => entry.outcome)
+    == [Outcome.refused(none, 7), :poll_requested]
+  expect consortium.holding(oaks_copy).owed.get(0) == start + 2h
+}
+
+test "a poll that a request drops finds nothing, even in the hour of its deadline" {
+  (hour, is_judged) = each((3, false), (12, false), (13, true))
+  lines = """
+    hold oak atlas 1 north
+    hold fir atlas 1 north
+    at 0 0 damage elm gazette 0 smudge
+    at 0 {hour} poll oak atlas
+    """
+  consortium = run_smudged(lines)
+  expect consortium.holding(oaks_copy).disputes.has(0) == is_judged
+  expect (consortium.holding(oaks_copy).last_audit is not none) == is_judged
+}
+
+test "a request in the first hour puts off the first turn until it ends, however it ends" {
+  (ending, ends_at) = each(("", 12), ("at 0 3 crash oak 2", 5), ("at 0 3 recatalog oak atlas 1", 3))
+  consortium = run_smudged("hold oak atlas 1 north\nat 0 0 poll oak atlas\n{ending}")
+  expect consortium.oaks_history() == [(ends_at + 4, repair_by([1, 2, 3]))]
+  expect consortium.nodes[0].poll_count == 2
+}
+
+test "a request isn't a ruling, so its poll leaves a disputed block alone" {
+  consortium = run_smudged("at 0 5 reverse oak gazette 0\nat 0 5 poll oak gazette")
+  expect consortium.oaks_history().last() == (5, Outcome.poll_requested)
+  expect consortium.holding(oaks_copy).last_audit == start + 7h
+  expect consortium.holding(oaks_copy).disputes.has(0)
+}
