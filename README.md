@@ -175,11 +175,16 @@ being repaired into another edition.
   reverses a repair. Doing so for the first time always puts exactly those bytes back, keeps the
   ones that it takes out, and changes no other block.
 - Voting stays open until all who were invited have answered or its deadline has come. At the node's
-  next tick, every divided block goes into dispute. Only a crash, or a ruling about the same item,
-  loses a poll before that.
+  next tick, every divided block goes into dispute. Only a crash, a ruling about the same item, or a
+  request for another poll loses a poll before that.
 - At that tick the node also starts fetching each outvoted block that isn't in dispute, and it takes
   the agreed bytes if they arrive while it's fetching.
 - Unless a crash or a ruling ends the poll, a node asks every backer before it gives up on a block.
+- A request for a poll is taken up unless it would break that rule, or the item isn't held. It
+  starts a new poll about that item, and changes no copy. A refused one leaves the node as it was.
+- Items take their regular turns in a fixed order. A request uses no turn, gives none back, and
+  doesn't change when the next is due. A regular poll that's due waits only for a tick that leaves
+  no other poll in progress, and the one after is due a whole interval from its start.
 - A repair is owed from the start of its fetch, and keeps that date. It stays owed exactly until the
   block is repaired, is found sound or goes into dispute, or the copy is recataloged as another
   edition. Being owed changes no block: that takes the agreement of the poll in progress.
@@ -202,8 +207,10 @@ being repaired into another edition.
   there, and the result is exactly the final editions and words.
 - Apart from `damage`, a drill can't bypass a node's rules. The nodes are those above, with the
   settings in the parsed options, and none is swapped for a new one. Each hears only what the links
-  hand over, under the sender's name that's on it. Any damage or ruling is one that the drill has
-  for that copy.
+  hand over, under the sender's name that's on it. Any damage, ruling or request is one that the
+  drill has for that copy.
+- A request that's listed as refused changes nothing but the history. One made during an outage is
+  always refused.
 - If the file can't be read, or the parser finds a mistake, the command reports one error, writes
   nothing to standard output, and exits with 2.
 
@@ -220,8 +227,8 @@ being repaired into another edition.
   history's times, causes, names, disputes, closings and refusals, and the printing of the report.
 
 **Checked at run time:** the indexes and arithmetic that the compiler can't prove safe, in a node's
-tick, in a drawn run and in a drill. The proofs about those cover the calls that return, and no
-proof covers running out of memory.
+tick or request, in a drawn run and in a drill. The proofs about those cover the calls that return,
+and no proof covers running out of memory.
 
 ## Where things are
 

@@ -84,7 +84,7 @@ pub type Node {
     }
   }
   // A message can't cut the voting short, or draw it out.
-  claim every pub method except [tick, crash, apply_ruling] {
+  claim every pub method except [tick, crash, apply_ruling, request_poll] {
     if old @round is some(before) {
       @round is some(after)
         and (after.phase is :voting) == (before.phase is :voting)
@@ -95,11 +95,24 @@ pub type Node {
   claim if @round is some(round) and round.phase is :fetching(wanted) {
     has_every_backer(wanted, round.poll, @config.policy)
   }
-  // Only a tick counts as an attempt to ask.
-  claim every pub method except [tick] {
+  // Only a tick counts as an attempt to ask. A requested poll starts with none.
+  claim every pub method except [tick, request_poll] {
     if @round is some(after) {
       old @round is some(before) and after.attempt == before.attempt
     }
+  }
+  // Only a crash or a ruling ends a fetch that's missing a block before its second attempt.
+  claim every pub method except [crash, apply_ruling] {
+    if old @round is some(before) and before.phase is :fetching(wanted) {
+      wanted.is_empty()
+        or before.attempt >= 2
+        or (@round is some(after) and after.poll == before.poll and after.phase is :fetching(_))
+    }
+  }
+  // Nothing changes the order of the items, and only a tick uses a turn or moves the next one.
+  claim every pub method { @holdings.keys() == (old @holdings).keys() }
+  claim every pub method except [tick] {
+    @turn_count == old @turn_count and @next_poll_at == old @next_poll_at
   }
   // Nothing that happens to a node loses the record of a repair.
   claim every pub method {
@@ -282,6 +295,23 @@ pub fn Node.tick(edit self, now: Moment, edit rng: Rng) -> List<Envelope> {
       }
   }
 
+  // A regular poll is about the next item in order, and the one after is due an interval later.
+  claim if @poll_count == old @poll_count {
+    @turn_count == old @turn_count and @next_poll_at == old @next_poll_at
+  } else {
+    not @holdings.is_empty()
+      and @round?.poll.item == @holdings.key_at(old @turn_count % @holdings.size)
+      and @turn_count == old @turn_count + 1
+      and @next_poll_at == now + @config.poll_interval
+  }
+
+  // It never starts early, and once it's due, it only waits for the poll in progress.
+  claim if now < old @next_poll_at {
+    @poll_count == old @poll_count
+  } else {
+    @holdings.is_empty() or @round is not none
+  }
+
   // The node only asks in its own name, and about its open poll.
   claim every envelope in result {
     envelope.sender == @id and @round is some(round) and is_request_of(round.poll, envelope.message)
@@ -455,6 +485,28 @@ pub fn Node.apply_ruling(edit self, item: ItemId, ruling: Ruling, now: Moment) -
 // invitations. Returns false if there's no such item, or if the node would be giving up on a block
 // before it has asked every backer, which only a crash or a ruling may make it do.
 pub fn Node.request_poll(edit self, item: ItemId, now: Moment, edit rng: Rng) -> Bool {
+  claim result
+    == (@holdings.has(item)
+      and if old @round is some(before) and before.phase is :fetching(wanted) {
+        wanted.is_empty() or before.attempt >= 2
+      })
+
+  claim if result {
+    @poll_count == old @poll_count + 1
+      and @round is some(round)
+      and round.poll.item == item
+      and round.phase is :voting
+      and round.attempt == 0
+      and any Roster.draw_peers(roster, poller) returned drawn {
+        roster == @roster and poller == @id and round.poll.invited == drawn
+      }
+  } else {
+    identical(self, old self) and identical(rng, old rng)
+  }
+
+  // A request is no ruling: it changes no copy, nor what's audited, owed or in dispute.
+  claim identical(@holdings, old @holdings)
+
   if not @holdings.has(item) { return false }
   if @round is some(round) and round.has_unasked_backers() { return false }
 

@@ -32,6 +32,10 @@ pub spec fn is_accounted_for(holds: Map<CopyId, Hold>, history: [Entry], nodes: 
   }
 }
 
+pub spec fn differs_only_in_history(before: Consortium, after: Consortium) -> Bool {
+  identical(after.nodes, before.nodes) and identical(after.unreversed, before.unreversed)
+}
+
 spec fn is_as_held(holding: Holding, library: LibraryId, plan: Plan) -> Bool {
   plan.holds.get(CopyId { library, item: holding.item }) is some(hold)
     and holding.edition == hold.edition

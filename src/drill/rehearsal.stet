@@ -7,7 +7,8 @@ import /src/nodes { Config, Node, Ruling }
 import /src/simulation/scenario { Days, Scenario }
 import /src/simulation/world { start }
 import /src/verdicts { Majority, Policy, Quorum }
-import ./consortium { Consortium, is_accounted_for }
+import ./consortium { Consortium, differs_only_in_history, is_accounted_for }
+import ./history { Entry }
 import ./links { Links }
 import ./plans { Action, CopyId, Event, Plan }
 
@@ -48,7 +49,7 @@ pub fn run(plan: Plan, settings: Settings) -> Consortium {
   }
 
   // A drill can't bypass a node's rules. No node is swapped for a new one, each hears only what the
-  // links deliver, and the only damage and rulings are those that were written.
+  // links deliver, and the only damage, rulings and requests are those that were written.
   claim never uses Node.new except [Consortium.new]
   claim Consortium.new.calls.size <= 1
   claim before Node.receive(node, sender, message, _) {
@@ -66,6 +67,10 @@ pub fn run(plan: Plan, settings: Settings) -> Consortium {
     any event in plan.events {
       calls_for(event.action, CopyId { library: node.id, item }, ruling)
     }
+  }
+
+  claim before Node.request_poll(node, item, _, _) {
+    any event in plan.events { event.action == :poll(CopyId { library: node.id, item }) }
   }
 
   config = Config {
@@ -120,6 +125,14 @@ fn Rehearsal.carry_out(edit self, event: Event) {
 }
 
 fn Rehearsal.request_poll(edit self, id: CopyId, line: Int) {
+  // A request is listed once. If it's refused, as it is in an outage, nothing else changes.
+  spec earlier = (old @consortium).history
+  claim (@is_running(id.library)
+      and @consortium.history == earlier + [Entry { at: @now, id, outcome: :poll_requested }])
+    or (@consortium.history == earlier + [Entry { at: @now, id, outcome: :refused(none, line) }]
+      and differs_only_in_history(old @consortium, @consortium)
+      and identical(self, Rehearsal { ..old self, consortium: @consortium }))
+
   is_done = @is_running(id.library) and @consortium.request_poll(id, @now, edit @rng)
   if not is_done { @consortium.refuse(id, none, line, @now) }
 }
