@@ -161,74 +161,115 @@ the history. A message takes memory for each of its link's delays.
 
 Two blocks count as the same if their SHA-256 digests are. The network is trusted to say who sent a
 message. Nothing is really saved to a disk: a crash is taken to lose only the poll in progress.
-An edition is whatever a library's catalog says, so the proofs don't stop a miscataloged copy from
-being repaired into another edition.
 
-**Proved of a node,** for any messages in any order, and crashes between any two of its steps:
-- Apart from decay and a curator's reversal, a block changes only to bytes that a quorum of peers
-  voted for, and that a strong majority of the copies compared hold.
-- A poll starts with no votes, and gains one only when a ballot arrives, under its sender's name.
-  The ballot counts exactly when it's an invited library's first answer, it's for the same item and
-  edition in the node's newest poll, and the voting is open. A poll's number is never used twice.
+An edition is whatever a library's catalog says when it votes, so the proofs don't stop a
+miscataloged copy from being repaired into another edition. A copy with another number of blocks
+counts as another edition too, so one that's cut short isn't repaired or disputed.
+
+A *quorum* is `--quorum` peers. A *strong majority* is `--majority` percent of the copies compared,
+counting the poller's own. Once a quorum has voted, a block is:
+- *sound* if a strong majority holds the poller's bytes, or if more than half do and no two of the
+  other copies match.
+- *outvoted* if a strong majority holds the same other bytes, and those peers, its *backers*, are
+  a quorum.
+- *divided* if it isn't sound, and no bytes have a strong majority.
+
+Any other block is *short of votes*, and is neither repaired nor disputed. A *tick* is when a node
+does what's due, which in a run is every hour that it's up.
+
+### Proved of a node
+
+These hold for any messages in any order, and with crashes between any two of the node's steps.
+
+Votes:
+- Each poll picks the peers to invite in a new draw from all of them. They're all different, and as
+  many as it's meant to have. Sending the invitations is only tested.
+- A poll starts with no votes. One counts exactly when it arrives during the voting, is its sender's
+  first answer, comes from an invited library, and is for this poll, item and edition.
+- A poll's number is never used twice, so a vote from an earlier poll never counts.
 - A node's own vote gives its copy's edition and present bytes, and names the poll that asked.
-- A repair records the bytes that it replaced, and that record is never lost. Only a curator
-  reverses a repair. Doing so for the first time always puts exactly those bytes back, keeps the
-  ones that it takes out, and changes no other block.
-- Voting stays open until all who were invited have answered or its deadline has come. At the node's
-  next tick, every divided block goes into dispute. Only a crash, a ruling about the same item, or a
-  request for another poll loses a poll before that.
-- At that tick the node also starts fetching each outvoted block that isn't in dispute, and it takes
-  the agreed bytes if they arrive while it's fetching.
-- Unless a crash or a ruling ends the poll, a node asks every backer before it gives up on a block.
-- A request for a poll is taken up unless it would break that rule, or the item isn't held. It
-  starts a new poll about that item, and changes no copy. A refused one leaves the node as it was.
-- Items take their regular turns in a fixed order. A request uses no turn, gives none back, and
-  doesn't change when the next is due. A regular poll that's due waits only for a tick that leaves
-  no other poll in progress, and the one after is due a whole interval from its start.
-- A repair is owed from the start of its fetch, and keeps that date. It stays owed exactly until the
-  block is repaired, is found sound or goes into dispute, or the copy is recataloged as another
-  edition. Being owed changes no block: that takes the agreement of the poll in progress.
-- No poll changes a disputed block, and a dispute stays open until a curator closes that very one.
+- Voting stays open until all who were invited have answered, or its deadline has come. The votes
+  are judged at the next tick, unless the poll is first dropped by a crash, a ruling about the same
+  item, or a request for another poll.
 - A copy is only called audited by a poll about it that had a quorum of votes, and no block that was
   short of them. No ruling makes it so, and recataloging it as another edition takes that away.
-- A poll invites as many different peers as it's meant to, in a new draw from all of them.
 - A copy's polls widen, to twice as many peers or to all, exactly when voting ends short of a quorum
   with an answer for another edition. Only recataloging it as another edition undoes that.
-- No message or ruling makes a node panic as it handles it, and nor does judging any set of votes.
 
-**Proved of a drawn run:**
+Repairs and disputes:
+- Apart from decay and a curator's reversal, a block changes only to bytes that a quorum and a
+  strong majority voted for in the poll in progress.
+- When the votes are judged, every divided block goes into dispute. No poll changes a disputed
+  block, and a dispute stays open until a curator closes that very one.
+- The node then starts fetching each outvoted block that isn't in dispute, and takes the agreed
+  bytes if they arrive before the fetch ends.
+- Unless a crash or a ruling ends the poll, a node asks every backer before it gives up on a block.
+  A request for another poll can still end the fetch before their answers arrive.
+- A repair is owed from the start of its first fetch, and keeps that date. It stays owed exactly
+  until the block is repaired, is found sound or goes into dispute, or the copy is recataloged as
+  another edition. Being owed changes no block.
+- A repair records the bytes that it replaced, and that record is never lost.
+- Only a curator reverses a repair, and each can be reversed once. That puts exactly the replaced
+  bytes back, keeps the ones that it takes out, and changes no other block.
+
+Turns and requests:
+- A node takes up a request for a poll unless it doesn't hold the item, or has yet to ask every
+  backer for a missing block. It starts a new poll about that item, and changes no copy. A refused
+  request leaves the node as it was.
+- Items take their regular turns in a fixed order. A request uses no turn, gives none back, and
+  doesn't change when the next is due.
+- Once a regular poll is due, it starts at the first tick at which no other poll is still going on.
+  The next is due a whole interval after that start.
+
+None of this promises that a copy gets audited. Repeated requests can put off or drop its polls for
+as long as they go on.
+
+No message or ruling makes a node panic as it handles it, and nor does judging any set of votes.
+
+### Proved of a drawn run
+
 - Every node's settings are the quorum, majority, sample size and poll interval in the parsed
   options, for the whole run.
 - A node hears only what the network hands over, under the sender's name that's on it.
-- The curators never change a block that has the bytes that its library first collected.
+- A block that's undamaged before the curators' visit has the same bytes after it.
 
-**Proved of a drill,** from the parsed file to the history and copies that the report is given:
-- The history accounts for every change. Replayed on the starting copies, each OLD is what was
-  there, and the result is exactly the final editions and words.
-- Apart from `damage`, a drill can't bypass a node's rules. The nodes are those above, with the
-  settings in the parsed options, and none is swapped for a new one. Each hears only what the links
-  hand over, under the sender's name that's on it. Any damage, ruling or request is one that the
-  drill has for that copy.
-- A request that's listed as refused changes nothing but the history. One made during an outage is
-  always refused.
-- If the file can't be read, or the parser finds a mistake, the command reports one error, writes
-  nothing to standard output, and exits with 2.
+### Proved of a drill
 
-**Only tested:**
-- That the digest is the SHA-256 of the whole block. The proofs take that function as it is.
+These cover the run itself, after the file is parsed and before the report is laid out.
+- The history accounts for every change. Replayed on the starting copies, each `OLD -> NEW` starts
+  from what was there, and the result is exactly the final editions and words.
+- Apart from `damage`, a drill can't bypass a node's rules. Its nodes are those above, with the
+  settings in the parsed options, and none is swapped for a new one.
+- A node hears only what the links hand over, under the sender's name that's on it.
+- Any damage, ruling or request is one that the drill has for that copy.
+- A request that's listed as refused changes nothing but the history.
+
+It's also proved that if the file can't be read, or the parser finds a mistake, the command reports
+one error, writes nothing to standard output, and exits with 2.
+
+### Only tested
+
+- That the digest is the SHA-256 of the whole block.
 - That the draw is even, so that every peer gets its turn.
-- That polls start, send reminders and end on time, and that fetching asks the backers in the right
-  order and waits for them, so that damage does get repaired.
+- That damage does get repaired: that invitations and reminders go out, that voting and fetching
+  last as long as they should, and that backers are asked in the right order.
 - Which libraries a dispute or a repair names, and the counts of votes and audits.
-- That the network hands over only what was sent, and its faults. The simulated crashes and disks,
-  the rest of what the curators do, the parsing of the options, and the report.
-- In a drill: the parsing, and that it finds every mistake. That each event happens once and on
-  time, the outages, the links and the order of arrivals. Which repair a `reverse` picks. The
-  history's times, causes, names, disputes, closings and refusals, and the printing of the report.
+- That the network, or a drill's links, hand over only what a node sent, under its real name.
+- In both kinds of run: the parsing of the options, the crashes and outages, that each running node
+  ticks every hour, and the printed report.
+- In a drawn run: the network's faults, the decay, and the rest of what the curators do.
+- In a drill:
+  - The parsing, and that it finds every mistake.
+  - That each event happens once and on time, and that messages arrive on time and in order.
+  - That a request or ruling is refused during an outage, and otherwise reaches its node.
+  - Which repair a `reverse` picks.
+  - The history's times, causes, names, disputes, closings and refusals.
 
-**Checked at run time:** the indexes and arithmetic that the compiler can't prove safe, in a node's
-tick or request, in a drawn run and in a drill. The proofs about those cover the calls that return,
-and no proof covers running out of memory.
+### Checked at run time
+
+Some indexes and arithmetic aren't proved safe, in a node's tick or request, in a drawn run and in a
+drill. If one of those checks fails, the program stops. The proofs there cover the calls that
+return, and no proof covers running out of memory.
 
 ## Where things are
 
