@@ -70,6 +70,10 @@ take about 140 MB in items of 8 blocks, and up to 460 MB in tiny or huge items. 
 and dispute takes about 1 KB more. A poll's time grows with the square of the peers that it invites,
 so a very rare edition slows a run of many thousands of libraries.
 
+Those figures are for the default sample and network. A vote takes 32 bytes for each of its item's
+blocks, while it travels and until its poll ends. So with huge items, wide polls or many delayed
+messages can take several GB.
+
 ## Writing a drill
 
 `tmp/main drill FILE` rehearses your own holdings, outages and rulings under the same node rules,
@@ -154,8 +158,9 @@ A drill with a mistake, even past the run's end, exits with 2 and only explains 
 One that can't be read, or has no `hold`, exits with 2 as well.
 
 Nothing limits a drill's size. Since every poll invites everyone, a year takes about 3 s for 100
-libraries, and so does a single day for 1,000. Each copy takes about 1 KB, and so does each line of
-the history. A message takes memory for each of its link's delays.
+libraries, and so does a single day for 1,000. Each copy of a few words takes about 1 KB, and so
+does each line of the history. A message takes memory for each of its link's delays. Votes on long
+items take the most: 100 libraries with an item of 10,000 words need about 3 GB.
 
 ## How sure it is
 
