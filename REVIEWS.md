@@ -53,3 +53,42 @@ ash and fir each hold `gazette 1 cover news` and then `atlas 1 map`, and the giv
   sends no invitations, a drill refuses every request, its test for an outage is backwards, and it
   sends every reply under the first library's name. So those jobs are only tested. Also, a vote
   counts only if it has the same number of blocks, and a split below the quorum isn't disputed.
+
+## 2027-01-08, a second review, of 724f4e9: no bug found
+
+### What I tried
+The review above was mostly of drills, so I looked hardest at drawn runs and their curators.
+- 6,000 drawn runs with random options, including chances of 0 and 1. The totals matched the lists,
+  the lists were in order, and losses, repeats, delays and decay came at the rates asked for. Every
+  repair had its quorum and majority, and none fell inside its library's dispute about that block.
+  `--rows` only cut the lists, and a longer run began with the same repairs. With no decay or
+  crashes, a curators' visit left no block damaged. I had no separate model of a drawn run.
+- Options that are misspelled, repeated, misplaced or oddly written, such as `nan`, `0,5` and `010`.
+  Arguments and file names that aren't UTF-8, files named `drill` and `help`, and a closed output.
+- A drill with CRLF and a byte-order mark, cut short at every byte. The same drill twice, and UTF-16.
+- Long histories, whose time grew in step with their size: 3 million disputes in a drawn run (16 s),
+  and drills that repair and reverse one block 100,000 times, or close 100,000 disputes (under 2 s).
+
+### For the owner to decide
+These follow the rules too, and questions 1 to 8 are still open. In the drills, oak, elm, ash and
+fir each hold `gazette 1 cover news`, and the given lines come after.
+
+9. **Should other libraries' random damage stop a repair?** Add `hold yew gazette 1 cover x` and
+   `hold box gazette 1 cover y`. The four good copies take that for random damage, and are sound.
+   But yew and box see the same 4-1-1 as divided, and neither is ever repaired. A curator can't
+   help, so such losses pile up. With the ticket's 300 items, `--items 300 --revised 0 --days 36500`
+   ends with 6,172 of 28,800 blocks damaged. With `--majority 51` as well, it's 877.
+10. **Should a library back a repair with a block that it has in dispute?** Let yew, box and bay each
+    hold `gazette 1 cover x`. Add `at 0 0 crash bay 24`, `at 1 0 crash yew 24` and
+    `at 1 0 crash box 24`. Six libraries dispute the block on day 0. On day 1 bay's is overwritten,
+    `backed by oak elm ash fir`, though all four are still waiting for a curator. I read NOTES.md's
+    rule 6 as being about the poller's own copy. If it means every copy of the block, this is a bug.
+11. **Should the report name the blocks that are beyond repair?** `--decay 0.01 --days 359` ends with
+    1,740 disputes still open. With `--days 360` it's `0 still open`, and one repair owed, though
+    1,663 of 1,920 blocks are damaged. The curators have just closed every dispute, and mended none.
+12. **Should a rare edition's copies go to a curator when they differ?** Let yew and box hold
+    `gazette 2 cover e`, and bay `gazette 2 cover x`. Each has the other two's votes every day for a
+    year, and none raises a dispute. Their last audit is `never`, as it would be if they agreed.
+13. **Should names that look the same be a mistake?** Add `hold café gazette 1 cover news` twice, once
+    with `é` as U+00E9, and once as `e` and U+0301. That makes two libraries, not a copy held twice.
+    With `at 0 0 damage fir gazette 1 x` and `--quorum 5`, fir is `backed by oak elm ash café café`.
