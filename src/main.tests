@@ -956,3 +956,106 @@ test "a request with an extra field is a mistake" with scenarios {
     expect run_drill(drill, "--days 2") == CommandResult { exit_code: 2, stderr }
   })
 }
+
+test "other libraries' random damage doesn't stop a repair" with scenarios {
+  with_tool(() => {
+    drill = """
+      # The blocks split 4-1-1, 3-1-1-1 and 4-2.
+      hold oak gazette 1 news cover index
+      hold elm gazette 1 news cover index
+      hold ash gazette 1 news cover index
+      hold fir gazette 1 news w index
+      hold yew gazette 1 x x extra
+      hold box gazette 1 y y extra
+
+      """
+    expected = """
+      Votes  30 counted, 0 for other editions, 0 repeated, 0 too late, 0 uninvited
+      Polls  6 started, 6 conclusive
+
+      History
+      day  hour  library  item     block  event
+      0    2     oak      gazette  1      disputed: oak elm ash / fir / yew / box
+      0    2     oak      gazette  2      disputed: oak elm ash fir / yew box
+      0    2     elm      gazette  1      disputed: elm oak ash / fir / yew / box
+      0    2     elm      gazette  2      disputed: elm oak ash fir / yew box
+      0    2     ash      gazette  1      disputed: ash oak elm / fir / yew / box
+      0    2     ash      gazette  2      disputed: ash oak elm fir / yew box
+      0    2     fir      gazette  1      disputed: fir / oak elm ash / yew / box
+      0    2     fir      gazette  2      disputed: fir oak elm ash / yew box
+      0    2     yew      gazette  1      disputed: yew / oak elm ash / fir / box
+      0    2     yew      gazette  2      disputed: yew box / oak elm ash fir
+      0    2     box      gazette  1      disputed: box / oak elm ash / fir / yew
+      0    2     box      gazette  2      disputed: box yew / oak elm ash fir
+      0    4     yew      gazette  0      repaired: x -> news, backed by oak elm ash fir
+      0    4     box      gazette  0      repaired: y -> news, backed by oak elm ash fir
+
+      Copies, longest without an audit first
+      library  item     edition  last audit  owed  disputed  words
+      oak      gazette  1        day 0       -     1,2       news cover index
+      elm      gazette  1        day 0       -     1,2       news cover index
+      ash      gazette  1        day 0       -     1,2       news cover index
+      fir      gazette  1        day 0       -     1,2       news w index
+      yew      gazette  1        day 0       -     1,2       news x extra
+      box      gazette  1        day 0       -     1,2       news y extra
+
+      """
+    expect run_drill(drill, "--days 1") == CommandResult { stdout: expected }
+  })
+}
+
+test "with random damage set aside, the poller's copy still counts against a repair"
+    with scenarios {
+  with_tool(() => {
+    drill = """
+      # The blocks split 6-1-1-1, 5-1-1-1-1 and 6-2-1. 6 of 7 is over 85%, and 5 of 6 is not.
+      hold oak gazette 1 news cover index
+      hold elm gazette 1 news cover index
+      hold ash gazette 1 news cover index
+      hold fir gazette 1 news cover index
+      hold yew gazette 1 news cover index
+      hold box gazette 1 news w index
+      hold bay gazette 1 x x extra
+      hold fig gazette 1 y y extra
+      hold ivy gazette 1 z z z
+
+      """
+    expected = """
+      Votes  72 counted, 0 for other editions, 0 repeated, 0 too late, 0 uninvited
+      Polls  9 started, 9 conclusive
+
+      History
+      day  hour  library  item     block  event
+      0    2     oak      gazette  2      disputed: oak elm ash fir yew box / bay fig / ivy
+      0    2     elm      gazette  2      disputed: elm oak ash fir yew box / bay fig / ivy
+      0    2     ash      gazette  2      disputed: ash oak elm fir yew box / bay fig / ivy
+      0    2     fir      gazette  2      disputed: fir oak elm ash yew box / bay fig / ivy
+      0    2     yew      gazette  2      disputed: yew oak elm ash fir box / bay fig / ivy
+      0    2     box      gazette  1      disputed: box / oak elm ash fir yew / bay / fig / ivy
+      0    2     box      gazette  2      disputed: box oak elm ash fir yew / bay fig / ivy
+      0    2     bay      gazette  1      disputed: bay / oak elm ash fir yew / box / fig / ivy
+      0    2     bay      gazette  2      disputed: bay fig / oak elm ash fir yew box / ivy
+      0    2     fig      gazette  1      disputed: fig / oak elm ash fir yew / box / bay / ivy
+      0    2     fig      gazette  2      disputed: fig bay / oak elm ash fir yew box / ivy
+      0    2     ivy      gazette  1      disputed: ivy / oak elm ash fir yew / box / bay / fig
+      0    2     ivy      gazette  2      disputed: ivy / oak elm ash fir yew box / bay fig
+      0    4     bay      gazette  0      repaired: x -> news, backed by oak elm ash fir yew box
+      0    4     fig      gazette  0      repaired: y -> news, backed by oak elm ash fir yew box
+      0    4     ivy      gazette  0      repaired: z -> news, backed by oak elm ash fir yew box
+
+      Copies, longest without an audit first
+      library  item     edition  last audit  owed  disputed  words
+      oak      gazette  1        day 0       -     2         news cover index
+      elm      gazette  1        day 0       -     2         news cover index
+      ash      gazette  1        day 0       -     2         news cover index
+      fir      gazette  1        day 0       -     2         news cover index
+      yew      gazette  1        day 0       -     2         news cover index
+      box      gazette  1        day 0       -     1,2       news w index
+      bay      gazette  1        day 0       -     1,2       news x extra
+      fig      gazette  1        day 0       -     1,2       news y extra
+      ivy      gazette  1        day 0       -     1,2       news z z
+
+      """
+    expect run_drill(drill, "--days 1 --majority 85") == CommandResult { stdout: expected }
+  })
+}
