@@ -121,6 +121,13 @@ pub fn judge(poll: Poll, policy: Policy, block: Int, own: Digest) -> Verdict {
     support(poll, block, winner) > poll.votes.size + 1 - support(poll, block, winner)
   }
 
+  // Bytes that two libraries share are never set aside as random damage.
+  claim if result is :outvoted(winner)
+      and not has_strong_majority(poll, policy, block, own, winner) {
+    support(poll, block, own) == 0
+      and every other: Digest { other == winner or support(poll, block, other) <= 1 }
+  }
+
   if poll.votes.size < policy.quorum { return :too_few }
 
   copies = poll.votes.size + 1

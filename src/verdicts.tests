@@ -1,3 +1,4 @@
+import random
 import ./fixtures { poll_of, usual_policy }
 import ./names { digest_of }
 
@@ -65,4 +66,31 @@ test "matches a tally by hand" (letters: List<Letter>, quorum: SmallQuorum, majo
 
   votes = letters.map(letter => letter.name).join(" ")
   expect verdict_of(votes, Policy { quorum, majority }) == expected
+}
+
+type FewCopies = Int where 1 <= it <= 9
+
+test "damage that the good copies take for random is repaired, if it would be on its own" (
+  damaged: FewCopies,
+  lead: FewCopies,
+  seed: Int,
+  quorum: SmallQuorum,
+  majority: Majority,
+) {
+  policy = Policy { quorum, majority }
+  good: List<Text> = List.filled(damaged + lead, "b")
+  var copies = good + List.filled_by(damaged, number => "{number}"), rng = random.new(seed)
+  rng.shuffle(edit copies)
+
+  repair = Verdict.outvoted(digest_of("b"))
+  is_repaired_alone = verdict_of(good.join(" "), policy) == repair
+  for at, own in copies {
+    peers = copies[..at] + copies[at + 1..]
+    verdict = judge(poll_of(peers.map(letter => letter[..])), policy, 0, digest_of(own))
+    if own == "b" {
+      expect (verdict is :sound) == (peers.size >= quorum)
+    } else {
+      expect (verdict == repair) == is_repaired_alone
+    }
+  }
 }
