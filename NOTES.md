@@ -5,10 +5,14 @@
   it's not a ruling, so rule 8 forbids that while a block is missing and only its first backer has
   been asked. I kept rule 8: such a request is refused. In a drill, that's at most the 4 hours after
   a fetch starts. If the request should win, rule 8 needs a third exception.
+- **Should a repair go ahead if, during its fetch, the block is damaged to match an odd peer's?** It
+  was agreed with that peer set aside, but now two libraries share those bytes. I kept rule 16: the
+  odd peers count again. If that costs the majority, the block stays as it is, and stays owed.
 
 ## Rules that must always hold
 1. My block is replaced only when enough different libraries, and a strong majority, agree on the
-   very bytes that replace it.
+   very bytes that replace it. They always hold more than half of the copies compared. If no two of
+   the rest match, mine included, the odd peers don't count against that majority, but my copy does.
 2. A library that holds another edition has no say over my copy.
 3. A library counts once in a poll, however often its vote arrives.
 4. A vote from an earlier poll never counts, even after a crash.
@@ -27,11 +31,14 @@
 13. A drill with a mistake prints only the error.
 14. Requests for polls never change the order in which a library's items take their regular turns.
 15. A refused request changes nothing but the history.
+16. Bytes that two libraries share are never set aside as random damage.
 
 ## Other rules
 - By default a repair takes 3 peers, who also hold 75% of the copies compared. The poller's own copy
   is one of those copies. The settings can't go below 2 peers or 51%.
 - A silent peer doesn't count against a repair.
+- Odd peers are only set aside to make a repair. If it would still lack the majority or the quorum,
+  the block is judged on all of the copies. The report's totals of votes always include them.
 - A library's own catalog says what its edition is. A copy that's outvoted at its first audit is
   repaired like any other.
 - A curator may close a dispute, correct the catalog and reverse a repair, but not put in new bytes.

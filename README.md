@@ -24,31 +24,30 @@ The same options always give the same run, and `--seed` picks another. The first
 
     Crashes   48 in all
     Messages  86,809 sent, 8,701 lost, 3,994 repeated, 1,655 delayed
-    Votes     32,342 counted, 1,596 for other editions, 3,080 repeated, 1,639 too late, 0 uninvited
-    Polls     4,322 started, 4,256 conclusive
+    Votes     32,362 counted, 1,602 for other editions, 3,010 repeated, 1,655 too late, 0 uninvited
+    Polls     4,322 started, 4,261 conclusive
     Blocks    142 struck by decay, 7 damaged at the end
-    Repairs   135 made, 1 reversed
-    Disputes  3 raised, 0 still open
+    Repairs   136 made, 2 reversed
+    Disputes  2 raised, 0 still open
 
-    Repairs, reversed and then newest first (3 of 135)
+    Repairs, reversed and then newest first (3 of 136)
     day  library  item  block  votes   status
+    10   5        15    0      4 of 5  reversed on day 30
     10   5        15    4      5 of 5  reversed on day 30
     358  8        5     6      8 of 8  stands
-    357  3        18    5      8 of 8  stands
 
     Repairs still owed, oldest first: none
 
-    Disputes, open and then newest first (3 of 3)
+    Disputes, open and then newest first (2 of 2)
     day  library  item  block  split  status
     30   5        15    4      1-5    closed on day 30
-    13   0        15    0      1-4-1  closed on day 30
-    10   5        15    0      1-1-4  closed on day 30
+    30   5        15    0      1-1-4  closed on day 30
 
     Items longest without an audit (3 of 20)
     item  days  library  edition  last audit
     5     365   1        2        never
     16    365   7        2        never
-    19    21    7        1        day 343
+    7     29    2        1        day 335
 
 `votes` is how many of the peers who voted backed the repair, and a repair `stands` unless it was
 reversed, even if its block has changed again. `split` is how many libraries held each version of
@@ -56,7 +55,7 @@ the block, with the poller's first. An audit means that a copy was compared, not
 A repair is owed from the day that a poll agrees on it, until the block is repaired, is found sound
 or goes into dispute, or its copy is recataloged as another edition.
 
-Here library 5 had cataloged a second edition of item 15 as the first, so one of its blocks was
+Here library 5 had cataloged a second edition of item 15 as the first, so two of its blocks were
 taken for damage, until the curator reversed that. Items 5 and 16 each have an edition that too few
 libraries hold for it to be audited.
 
@@ -176,11 +175,14 @@ counting the poller's own. Once a quorum has voted, a block is:
 - *sound* if a strong majority holds the poller's bytes, or if more than half do and no two of the
   other copies match.
 - *outvoted* if a strong majority holds the same other bytes, and those peers, its *backers*, are
-  a quorum.
-- *divided* if it isn't sound, and no bytes have a strong majority.
+  a quorum. If they hold more than half of the copies, and no two of the rest match, the poller's
+  included, only the poller's copy counts against that majority. So 1-4-1 is judged as 4 of 5, while
+  1-3-1-1 and 1-6-2 are judged on all of their copies.
+- *short of votes* if other bytes have a strong majority of all the copies, but no quorum. It's
+  neither repaired nor disputed. Every block is short of votes if no quorum voted.
+- *divided* otherwise.
 
-Any other block is *short of votes*, and is neither repaired nor disputed. A *tick* is when a node
-does what's due, which in a run is every hour that it's up.
+A *tick* is when a node does what's due, which in a run is every hour that it's up.
 
 ### Proved of a node
 
@@ -202,12 +204,13 @@ Votes:
   with an answer for another edition. Only recataloging it as another edition undoes that.
 
 Repairs and disputes:
-- Apart from decay and a curator's reversal, a block changes only to bytes that a quorum and a
-  strong majority voted for in the poll in progress.
+- Apart from decay and a curator's reversal, a block changes only to bytes that outvote it in the
+  poll in progress.
+- Bytes that two libraries share are never set aside as random damage.
 - When the votes are judged, every divided block goes into dispute. No poll changes a disputed
   block, and a dispute stays open until a curator closes that very one.
 - The node then starts fetching each outvoted block that isn't in dispute, and takes the agreed
-  bytes if they arrive before the fetch ends.
+  bytes if they arrive before the fetch ends, and still outvote what the block holds then.
 - Unless a crash or a ruling ends the poll, a node asks every backer before it gives up on a block.
   A request for another poll can still end the fetch before their answers arrive.
 - A repair is owed from the start of its first fetch, and keeps that date. It stays owed exactly

@@ -129,7 +129,7 @@ pub spec fn is_acted_on(
 // The poll agreed on other bytes for the block, and it isn't waiting for a curator.
 pub spec fn needs_repair(holding: Holding, poll: Poll, policy: Policy, block: Int) -> Bool {
   not holding.disputes.has(block) and any other: Digest {
-    other != digest_of(holding.blocks[block]) and is_agreed(poll, policy, block, other)
+    is_agreed(poll, policy, block, digest_of(holding.blocks[block]), other)
   }
 }
 
@@ -147,10 +147,10 @@ spec fn owed_after(
   if needs_repair(before, poll, policy, block) { now } else { none }
 }
 
-pub spec fn has_every_backer(wanted: WantedBlocks, poll: Poll, policy: Policy) -> Bool {
+pub spec fn has_every_backer(wanted: WantedBlocks, poll: Poll) -> Bool {
   every block, backers in wanted {
     every vote in poll.votes {
-      if is_backing(vote, poll, policy, block) { backers.has(vote.voter) }
+      if is_backing(vote, poll, block) { backers.has(vote.voter) }
     }
   }
 }
@@ -168,7 +168,7 @@ pub fn Holding.audit(edit self, poll: Poll, policy: Policy, now: Moment) -> Find
     if needs_repair(old self, poll, policy, block) { result.wanted.has(block) }
   }
 
-  claim has_every_backer(result.wanted, poll, policy)
+  claim has_every_backer(result.wanted, poll)
   claim every block, _ in result.wanted { @owed.has(block) }
   claim if poll.votes.size < policy.quorum { result.wanted.is_empty() }
 
@@ -198,7 +198,7 @@ pub fn Holding.audit(edit self, poll: Poll, policy: Policy, now: Moment) -> Find
         }
     }
 
-    invariant has_every_backer(findings.wanted, poll, policy)
+    invariant has_every_backer(findings.wanted, poll)
     invariant every done, _ in findings.wanted { done < block and @owed.has(done) }
     invariant if poll.votes.size < policy.quorum { findings.wanted.is_empty() }
 
@@ -241,8 +241,7 @@ pub fn Holding.repair(
       and poll.block_count == @blocks.size
       and 0 <= block < @blocks.size
       and not (old @disputes).has(block)
-      and digest_of(bytes) != digest_of((old @blocks)[block])
-      and is_agreed(poll, policy, block, digest_of(bytes)))
+      and is_agreed(poll, policy, block, digest_of((old @blocks)[block]), digest_of(bytes)))
   claim if not result { self == old self }
   claim @blocks.size == (old @blocks).size
   claim every other in 0..@blocks.size {
@@ -262,7 +261,7 @@ pub fn Holding.repair(
 
   digest = digest_of(bytes)
   own = digest_of(@blocks[block])
-  if judge(poll, policy, block, own) != :outvoted(digest) { return false }
+  if digest == own or judge(poll, policy, block, own) != :outvoted(digest) { return false }
 
   replaced = replace(edit @blocks[block], bytes)
   @owed.swap_remove(block)

@@ -42,31 +42,30 @@ test "the defaults give the report in README.md" with scenarios {
 
       Crashes   48 in all
       Messages  86,809 sent, 8,701 lost, 3,994 repeated, 1,655 delayed
-      Votes     32,342 counted, 1,596 for other editions, 3,080 repeated, 1,639 too late, 0 uninvited
-      Polls     4,322 started, 4,256 conclusive
+      Votes     32,362 counted, 1,602 for other editions, 3,010 repeated, 1,655 too late, 0 uninvited
+      Polls     4,322 started, 4,261 conclusive
       Blocks    142 struck by decay, 7 damaged at the end
-      Repairs   135 made, 1 reversed
-      Disputes  3 raised, 0 still open
+      Repairs   136 made, 2 reversed
+      Disputes  2 raised, 0 still open
 
-      Repairs, reversed and then newest first (3 of 135)
+      Repairs, reversed and then newest first (3 of 136)
       day  library  item  block  votes   status
+      10   5        15    0      4 of 5  reversed on day 30
       10   5        15    4      5 of 5  reversed on day 30
       358  8        5     6      8 of 8  stands
-      357  3        18    5      8 of 8  stands
 
       Repairs still owed, oldest first: none
 
-      Disputes, open and then newest first (3 of 3)
+      Disputes, open and then newest first (2 of 2)
       day  library  item  block  split  status
       30   5        15    4      1-5    closed on day 30
-      13   0        15    0      1-4-1  closed on day 30
-      10   5        15    0      1-1-4  closed on day 30
+      30   5        15    0      1-1-4  closed on day 30
 
       Items longest without an audit (3 of 20)
       item  days  library  edition  last audit
       5     365   1        2        never
       16    365   7        2        never
-      19    21    7        1        day 343
+      7     29    2        1        day 335
 
       """
     expect run_command("--rows 3") == CommandResult { stdout: expected }
@@ -1057,5 +1056,39 @@ test "with random damage set aside, the poller's copy still counts against a rep
 
       """
     expect run_drill(drill, "--days 1 --majority 85") == CommandResult { stdout: expected }
+  })
+}
+
+test "with random damage set aside, a repair still takes a quorum" with scenarios {
+  with_tool(() => {
+    drill = """
+      # 3 of 4 is a strong majority, but three backers are no quorum. # Still a comment.
+      hold oak gazette 1 no#5
+      hold elm gazette 1 no#5
+      hold ash gazette 1 no#5
+      hold fir gazette 1 \tx
+      hold yew gazette 1 y
+
+      """
+    expected = """
+      Votes  20 counted, 0 for other editions, 0 repeated, 0 too late, 0 uninvited
+      Polls  5 started, 5 conclusive
+
+      History
+      day  hour  library  item     block  event
+      0    2     fir      gazette  0      disputed: fir / oak elm ash / yew
+      0    2     yew      gazette  0      disputed: yew / oak elm ash / fir
+
+      Copies, longest without an audit first
+      library  item     edition  last audit  owed  disputed  words
+      oak      gazette  1        day 0       -     -         no#5
+      elm      gazette  1        day 0       -     -         no#5
+      ash      gazette  1        day 0       -     -         no#5
+      fir      gazette  1        day 0       -     0         x
+      yew      gazette  1        day 0       -     0         y
+
+      """
+    expect run_drill(drill.replace("\n", "\r\n"), "--days 1 --quorum 4")
+      == CommandResult { stdout: expected }
   })
 }

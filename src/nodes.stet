@@ -93,7 +93,7 @@ pub type Node {
   }
   // A fetch leaves out none of a block's backers.
   claim if @round is some(round) and round.phase is :fetching(wanted) {
-    has_every_backer(wanted, round.poll, @config.policy)
+    has_every_backer(wanted, round.poll)
   }
   // Only a tick counts as an attempt to ask. A requested poll starts with none.
   claim every pub method except [tick, request_poll] {
@@ -168,12 +168,13 @@ pub type Node {
 // edition, and has its old bytes on record.
 spec fn changes_are_agreed(before: Holding, after: Holding, round: Round?, policy: Policy) -> Bool {
   after.blocks.size == before.blocks.size and every block in 0..before.blocks.size {
+    own = digest_of(before.blocks[block])
     after.blocks[block] == before.blocks[block]
       or (round is some(open)
         and open.phase is :fetching(_)
         and open.poll.item == before.item
         and open.poll.edition == before.edition
-        and is_agreed(open.poll, policy, block, digest_of(after.blocks[block]))
+        and is_agreed(open.poll, policy, block, own, digest_of(after.blocks[block]))
         and not before.disputes.has(block)
         and after.repairs.last() is some(repair)
         and repair.block == block
@@ -215,9 +216,9 @@ spec fn asks(sent: [Envelope], poll: Poll, block: Int, recipient: LibraryId) -> 
   sent.has(Envelope { sender: poll.id.poller, recipient, message: :block_request(request) })
 }
 
-spec fn asks_every_backer(sent: [Envelope], poll: Poll, policy: Policy, block: Int) -> Bool {
+spec fn asks_every_backer(sent: [Envelope], poll: Poll, block: Int) -> Bool {
   every vote in poll.votes {
-    if is_backing(vote, poll, policy, block) { asks(sent, poll, block, vote.voter) }
+    if is_backing(vote, poll, block) { asks(sent, poll, block, vote.voter) }
   }
 }
 
@@ -278,7 +279,7 @@ pub fn Node.tick(edit self, now: Moment, edit rng: Rng) -> List<Envelope> {
 
   claim if @round is some(after) and after.phase is :fetching(wanted) and after.attempt >= 2 {
     identical(@round, old @round)
-      or every block, _ in wanted { asks_every_backer(result, after.poll, @config.policy, block) }
+      or every block, _ in wanted { asks_every_backer(result, after.poll, block) }
   }
 
   // The voting stays open until it's over, and doesn't open again.
@@ -367,7 +368,8 @@ pub fn Node.receive(edit self, sender: LibraryId, take message: Message, now: Mo
       and round.phase is :fetching(_)
       and message is :block_reply(request, bytes)
       and request.poll == round.poll.id
-      and is_agreed(round.poll, @config.policy, request.block, digest_of(bytes)) {
+      and (old @holdings).get(round.poll.item)?.blocks.get(request.block) is some(own)
+      and is_agreed(round.poll, @config.policy, request.block, digest_of(own), digest_of(bytes)) {
     @holdings.get(round.poll.item) is some(holding)
       and (holding.disputes.has(request.block)
         or (holding.blocks.get(request.block) is some(held)

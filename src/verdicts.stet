@@ -22,15 +22,26 @@ pub spec fn support(poll: Poll, block: Int, digest: Digest) -> Int {
   poll.votes.count(vote => vote.ballot.digests.get(block) == digest)
 }
 
-// The spec's condition for a repair. The poller's own copy counts against it.
-pub spec fn is_agreed(poll: Poll, policy: Policy, block: Int, digest: Digest) -> Bool {
-  backers = support(poll, block, digest)
-  backers >= policy.quorum and backers * 100 >= policy.majority * (poll.votes.size + 1)
+// How many of the copies compared have this digest, counting the poller's.
+spec fn copy_count(poll: Poll, block: Int, own: Digest, digest: Digest) -> Int {
+  support(poll, block, digest) + (if digest == own { 1 } else { 0 })
 }
 
-// The vote is for the bytes that the poll agreed on for the block.
-pub spec fn is_backing(vote: Vote, poll: Poll, policy: Policy, block: Int) -> Bool {
-  vote.ballot.digests.get(block) is some(digest) and is_agreed(poll, policy, block, digest)
+// The spec's condition for a repair. The poller's own copy counts against it, and so do the peers
+// who differ, unless it's all random damage.
+pub spec fn is_agreed(poll: Poll, policy: Policy, block: Int, own: Digest, digest: Digest) -> Bool {
+  share = support(poll, block, digest)
+  digest != own
+    and share >= policy.quorum
+    and (has_strong_majority(poll, policy, block, own, digest)
+      or (is_dissent_random(poll, block, own, digest)
+        and share * 100 >= policy.majority * (share + 1)))
+}
+
+// The vote is for bytes that more than half of the copies hold. No others can be agreed on.
+pub spec fn is_backing(vote: Vote, poll: Poll, block: Int) -> Bool {
+  vote.ballot.digests.get(block) is some(digest)
+    and support(poll, block, digest) * 2 > poll.votes.size + 1
 }
 
 spec fn has_strong_majority(
@@ -40,28 +51,29 @@ spec fn has_strong_majority(
   own: Digest,
   digest: Digest,
 ) -> Bool {
-  copies = support(poll, block, digest) + (if digest == own { 1 } else { 0 })
-  copies * 100 >= policy.majority * (poll.votes.size + 1)
+  copy_count(poll, block, own, digest) * 100 >= policy.majority * (poll.votes.size + 1)
 }
 
-// Random damage differs from copy to copy, while an edition is shared. So if most copies match the
-// poller's, and no two of the rest match each other, the trouble is theirs.
-spec fn is_dissent_random(poll: Poll, block: Int, own: Digest) -> Bool {
-  (support(poll, block, own) + 1) * 2 > poll.votes.size + 1
-    and every other: Digest { other == own or support(poll, block, other) <= 1 }
+// Random damage differs from copy to copy, while an edition is shared. So if most copies have the
+// common digest, and no two of the rest match each other, the trouble is theirs.
+spec fn is_dissent_random(poll: Poll, block: Int, own: Digest, common: Digest) -> Bool {
+  copy_count(poll, block, own, common) * 2 > poll.votes.size + 1
+    and (own == common or support(poll, block, own) == 0)
+    and every other: Digest { other == common or support(poll, block, other) <= 1 }
 }
 
 // Enough peers voted, and they bear out the poller's bytes.
 pub spec fn is_sound(poll: Poll, policy: Policy, block: Int, own: Digest) -> Bool {
   poll.votes.size >= policy.quorum
-    and (has_strong_majority(poll, policy, block, own, own) or is_dissent_random(poll, block, own))
+    and (has_strong_majority(poll, policy, block, own, own)
+      or is_dissent_random(poll, block, own, own))
 }
 
-// The spec's condition for a dispute.
+// The spec's condition for a dispute: there were enough votes, and they settle nothing.
 pub spec fn is_divided(poll: Poll, policy: Policy, block: Int, own: Digest) -> Bool {
-  poll.votes.size >= policy.quorum
-    and not is_dissent_random(poll, block, own)
-    and every digest: Digest { not has_strong_majority(poll, policy, block, own, digest) }
+  not is_short_of_votes(poll, policy, block, own)
+    and not is_sound(poll, policy, block, own)
+    and every other: Digest { not is_agreed(poll, policy, block, own, other) }
 }
 
 // Too few peers voted, or other bytes have a strong majority but not a quorum.
@@ -105,12 +117,12 @@ fn Policy.is_strong(self, share: Size, copies: Size) -> Bool { share * 100 >= @m
 pub fn judge(poll: Poll, policy: Policy, block: Int, own: Digest) -> Verdict {
   require 0 <= block < poll.block_count
 
-  claim if result is :outvoted(winner) { winner != own and is_agreed(poll, policy, block, winner) }
+  claim if result is :outvoted(winner) { is_agreed(poll, policy, block, own, winner) }
   claim (result is :too_few) == is_short_of_votes(poll, policy, block, own)
 
   // Agreement always wins, so the order in which the votes arrived can't matter.
   claim every other: Digest {
-    if other != own and is_agreed(poll, policy, block, other) { result == :outvoted(other) }
+    if is_agreed(poll, policy, block, own, other) { result == :outvoted(other) }
   }
 
   claim (result is :sound) == is_sound(poll, policy, block, own)
@@ -133,34 +145,44 @@ pub fn judge(poll: Poll, policy: Policy, block: Int, own: Digest) -> Verdict {
   copies = poll.votes.size + 1
   own_share = holders(poll, block, own).size + 1
   if policy.is_strong(own_share, copies) { return :sound }
-
-  var has_rival = false
-  for at, vote in poll.votes {
-    // No vote so far is for other bytes with a strong majority, and has_rival is up to date.
-    invariant every seen in 0..at {
-      digest = poll.votes[seen].ballot.digests[block]
-      digest == own
-        or (not has_strong_majority(poll, policy, block, own, digest)
-          and (has_rival or support(poll, block, digest) <= 1))
-    }
-
-    candidate = vote.ballot.digests[block]
-    if candidate == own { continue }
-
-    backers = holders(poll, block, candidate).size
-    if policy.is_strong(backers, copies) {
-      return if backers >= policy.quorum { :outvoted(candidate) } else { :too_few }
-    }
-
-    if backers > 1 { has_rival = true }
+  if own_share * 2 > copies {
+    return if is_rest_scattered(poll, block, own, own) { :sound } else { :divided }
   }
 
-  // Bytes that have any support were some vote's candidate, so the loop has looked at them all.
-  prove every other: Digest {
-    other == own
-      or (not has_strong_majority(poll, policy, block, own, other)
-        and (has_rival or support(poll, block, other) <= 1))
+  leader = leading_digest(poll, block) else return :divided
+  share = holders(poll, block, leader).size
+  is_strong = policy.is_strong(share, copies)
+  if share < policy.quorum {
+    return if is_strong { :too_few } else { :divided }
   }
 
-  if own_share * 2 > copies and not has_rival { :sound } else { :divided }
+  overrules = is_strong
+    or (policy.is_strong(share, share + 1) and is_rest_scattered(poll, block, own, leader))
+  if overrules { :outvoted(leader) } else { :divided }
+}
+
+// The digest that the peers voted for, if they have more than half of the copies compared.
+fn leading_digest(poll: Poll, block: Int) -> Digest? {
+  require 0 <= block < poll.block_count
+
+  claim every digest: Digest {
+    (result == digest) == (support(poll, block, digest) * 2 > poll.votes.size + 1)
+  }
+
+  for vote in poll.votes {
+    digest = vote.ballot.digests[block]
+    if holders(poll, block, digest).size * 2 > poll.votes.size + 1 { return digest }
+  }
+
+  none
+}
+
+// Whether no two of the copies that lack the common digest match, counting the poller's.
+fn is_rest_scattered(poll: Poll, block: Int, own: Digest, common: Digest) -> Bool {
+  require 0 <= block < poll.block_count
+
+  poll.votes.all(vote => {
+    digest = vote.ballot.digests[block]
+    digest == common or (digest != own and holders(poll, block, digest).size <= 1)
+  })
 }

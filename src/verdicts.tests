@@ -21,6 +21,16 @@ test "a strong majority outvotes the poller" {
   expect verdict_of(each("b b b", "x b b b b b b", "a b b b b b b")) == :outvoted(digest_of("b"))
 }
 
+test "odd peers don't count against a repair, if most copies match and no two of the rest do" {
+  expect verdict_of(each("b b b b x", "x b b b", "x b b y b b")) == :outvoted(digest_of("b"))
+  expect verdict_of(each("b b b x y", "b b b b b b x x", "b b b b a", "b b b b b a x")) == :divided
+}
+
+test "odd peers still count if the rest lack the majority or the quorum without them" {
+  policy = each(Policy { quorum: 3, majority: 76 }, Policy { quorum: 4, majority: 75 })
+  expect verdict_of("b b b x", policy) == :divided
+}
+
 test "a close result is divided" {
   expect verdict_of(each("a b b", "a b b b b b", "a a a a b b")) == :divided
 }
@@ -54,6 +64,11 @@ test "matches a tally by hand" (letters: List<Letter>, quorum: SmallQuorum, majo
   } else if tally[:a] > letters.count(letter => letter != :a)
       and tally.all((letter, count) => letter == :a or count == 1) {
     :sound
+  } else if leader.value * 2 > letters.size + 1
+      and tally.count((_, count) => count > 1) == 1
+      and leader.value >= quorum
+      and leader.value * 100 / (leader.value + 1) >= majority {
+    :outvoted(digest_of(leader.key.name))
   } else if leader.value * 100 / (letters.size + 1) < majority {
     :divided
   } else if leader.key == :a {

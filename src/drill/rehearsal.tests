@@ -111,6 +111,13 @@ test "a block that's damaged again during its fetch gets that word back from a r
   expect run_smudged(lines).oaks_history() == expected
 }
 
+test "an odd peer counts against a repair again if the poller's block comes to match it" {
+  (word, is_repaired) = each(("torn", true), ("blot", false))
+  consortium = run_smudged("hold fir gazette 1 blot\nat 0 3 damage oak gazette 0 {word}")
+  expect consortium.holding(oaks_copy).repairs.size == if is_repaired { 1 } else { 0 }
+  expect consortium.holding(oaks_copy).owed.has(0) == not is_repaired
+}
+
 test "a request is refused while a fetch has asked only its first backer" {
   early = each(3, 4)
   expected: List<(Int, Outcome)> = [
