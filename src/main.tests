@@ -1092,3 +1092,93 @@ test "with random damage set aside, a repair still takes a quorum" with scenario
       == CommandResult { stdout: expected }
   })
 }
+
+test "a block isn't overwritten on the word of libraries that dispute it" with scenarios {
+  with_tool(() => {
+    drill = """
+      hold oak gazette 1 cover news
+      hold elm gazette 1 cover news
+      hold ash gazette 1 cover news
+      hold fir gazette 1 cover news
+      hold yew gazette 1 cover x
+      hold box gazette 1 cover x
+      hold bay gazette 1 cover x
+      at 0 0 crash bay 24
+      at 1 0 crash yew 24
+      at 1 0 crash box 24
+
+      """
+    expected = """
+      Votes  50 counted, 0 for other editions, 0 repeated, 0 too late, 0 uninvited
+      Polls  11 started, 11 conclusive
+
+      History
+      day  hour  library  item     block  event
+      0    12    oak      gazette  1      disputed: oak elm ash fir / yew box
+      0    12    elm      gazette  1      disputed: elm oak ash fir / yew box
+      0    12    ash      gazette  1      disputed: ash oak elm fir / yew box
+      0    12    fir      gazette  1      disputed: fir oak elm ash / yew box
+      0    12    yew      gazette  1      disputed: yew box / oak elm ash fir
+      0    12    box      gazette  1      disputed: box yew / oak elm ash fir
+      1    12    bay      gazette  1      disputed: bay / oak elm ash fir
+
+      Copies, longest without an audit first
+      library  item     edition  last audit  owed  disputed  words
+      yew      gazette  1        day 0       -     1         cover x
+      box      gazette  1        day 0       -     1         cover x
+      oak      gazette  1        day 1       -     1         cover news
+      elm      gazette  1        day 1       -     1         cover news
+      ash      gazette  1        day 1       -     1         cover news
+      fir      gazette  1        day 1       -     1         cover news
+      bay      gazette  1        day 1       -     1         cover x
+
+      """
+    expect run_drill(drill, "--days 2") == CommandResult { stdout: expected }
+  })
+}
+
+test "a library backs only the blocks that it didn't dispute when it voted" with scenarios {
+  with_tool(() => {
+    drill = """
+      # On day 1 oak votes with block 1 in dispute, so it backs only block 0, and elm is asked first for block 1.
+      hold oak gazette 1 cover x
+      hold elm gazette 1 cover news
+      hold ash gazette 1 cover news
+      hold fir gazette 1 cover news
+      hold yew gazette 1 cover news
+      at 0 9 reverse oak gazette 1
+      at 0 10 damage oak gazette 1 news
+      at 1 0 damage yew gazette 0 y
+      at 1 0 damage yew gazette 1 y
+      at 1 2 close oak gazette 1
+      at 1 2 link yew oak
+
+      """
+    expected = """
+      Votes  36 counted, 0 for other editions, 0 repeated, 4 too late, 0 uninvited
+      Polls  10 started, 9 conclusive
+
+      History
+      day  hour  library  item     block  event
+      0    4     oak      gazette  1      repaired: x -> news, backed by elm ash fir yew
+      0    9     oak      gazette  1      reversed: news -> x
+      0    9     oak      gazette  1      disputed: oak / elm ash fir yew
+      0    10    oak      gazette  1      damaged: x -> news
+      1    0     yew      gazette  0      damaged: cover -> y
+      1    0     yew      gazette  1      damaged: news -> y
+      1    2     oak      gazette  1      closed
+      1    4     yew      gazette  1      repaired: y -> news, backed by elm ash fir
+      1    8     yew      gazette  0      repaired: y -> cover, backed by oak elm ash fir
+
+      Copies, longest without an audit first
+      library  item     edition  last audit  owed  disputed  words
+      oak      gazette  1        day 0       -     -         cover news
+      elm      gazette  1        day 1       -     -         cover news
+      ash      gazette  1        day 1       -     -         cover news
+      fir      gazette  1        day 1       -     -         cover news
+      yew      gazette  1        day 1       -     -         cover news
+
+      """
+    expect run_drill(drill, "--days 2") == CommandResult { stdout: expected }
+  })
+}
