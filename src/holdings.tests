@@ -1,7 +1,8 @@
 import ./fixtures {
-  ballot_for, blocks_of, first_edition, holding_of, journal, libraries, poll_id, poll_of, start,
-  usual_policy,
+  ballot_for, blocks_of, first_edition, holding_of, journal, libraries, open_poll, poll_id, poll_of,
+  start, usual_policy,
 }
+import ./polls { Vote }
 
 fn Holding.offer(edit self, poll: Poll, block: Int, letter: Str) -> Bool {
   @repair(poll, usual_policy, block, copy letter.bytes, start)
@@ -191,5 +192,54 @@ test "closing one dispute leaves the others waiting for their own rulings" {
   for other in [0, 1, 2].filter(other => other != block) {
     expect holding.disputes.get(other) == raised[other]
     expect not holding.offer(poll_of(["xxx", "xxx", "xxx"]), other, "x")
+  }
+}
+
+data PeerBlock { letter: Letter, is_disputed: Bool }
+
+// A poll whose votes come from real copies, which have these blocks and disputes.
+fn poll_among(peers: [[PeerBlock; 2]]) -> Poll {
+  var poll = open_poll(peers.size, 2)
+  for index, blocks in peers {
+    letters = blocks.map(block => block.letter.name).join("")
+    rival = blocks.map(block => if block.is_disputed { "z" } else { block.letter.name }).join("")
+    var peer = holding_of(letters)
+    _ = peer.audit(poll_of([letters, rival, rival]), usual_policy, start)
+    _ = poll.record(Vote { voter: LibraryId(index + 1), ballot: peer.ballot(poll_id) })
+  }
+
+  poll
+}
+
+test "a peer's dispute takes away its backing for that block, and changes nothing else" (
+  peers: List<[PeerBlock; 2]>,
+) {
+  policy = Policy { quorum: each(2, 3), majority: each(51, 75) }
+  calm_poll = poll_among(peers.map(blocks => {
+    [PeerBlock { ..blocks[0], is_disputed: false }, PeerBlock { ..blocks[1], is_disputed: false }]
+  }))
+
+  poll = poll_among(peers)
+  var holding = holding_of("ab"), calm = holding_of("ab")
+  calm_findings = calm.audit(calm_poll, policy, start)
+  findings = holding.audit(poll, policy, start)
+  expect findings.is_conclusive == calm_findings.is_conclusive
+
+  for block in 0..2 {
+    voters = calm_findings.wanted.get(block) else {
+      expect not findings.wanted.has(block)
+      expect holding.disputes.get(block) == calm.disputes.get(block)
+      continue
+    }
+
+    undisputed = voters.filter(voter => not peers[Int(voter) - 1][block].is_disputed)
+    agreed = peers[Int(voters[0]) - 1][block].letter.name
+    is_repaired = holding.repair(poll, policy, block, agreed.bytes, start)
+    expect is_repaired == (undisputed.size >= policy.quorum)
+    if is_repaired {
+      expect findings.wanted[block] == undisputed and holding.repairs.last()?.backers == undisputed
+    } else {
+      expect not findings.wanted.has(block) and holding.disputes[block].camps.has(voters)
+    }
   }
 }
