@@ -11,8 +11,9 @@
 
 ## Rules that must always hold
 1. My block is replaced only when enough different libraries, and a strong majority, agree on the
-   very bytes that replace it. They always hold more than half of the copies compared. If no two of
-   the rest match, mine included, the odd peers don't count against that majority, but my copy does.
+   very bytes that replace it. They always hold more than half of the copies compared, and a quorum
+   of them didn't have the block in dispute when they voted. If no two of the rest match, mine
+   included, the odd peers don't count against that majority, but my copy does.
 2. A library that holds another edition has no say over my copy.
 3. A library counts once in a poll, however often its vote arrives.
 4. A vote from an earlier poll never counts, even after a crash.
@@ -39,6 +40,10 @@
 - A silent peer doesn't count against a repair.
 - Odd peers are only set aside to make a repair. If it would still lack the majority or the quorum,
   the block is judged on all of the copies. The report's totals of votes always include them.
+- A library that has a block in dispute when it votes is no backer of it: it isn't asked for that
+  block, or named or counted as a backer. Its vote still counts in majorities, audits and sides. If
+  that leaves a would-be repair with fewer backers than the quorum, the block is divided.
+- A dispute that's raised or closed after a library has voted doesn't change whether it's a backer.
 - A library's own catalog says what its edition is. A copy that's outvoted at its first audit is
   repaired like any other.
 - A curator may close a dispute, correct the catalog and reverse a repair, but not put in new bytes.

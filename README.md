@@ -61,7 +61,8 @@ libraries hold for it to be audited.
 
 Lost votes can make a divided item look settled, since a silent peer doesn't count against a repair.
 And a block that's damaged at too many libraries can't be repaired: no bytes have a strong majority,
-and a curator can't put in new ones.
+and a curator can't put in new ones. A library doesn't back a block that it has in dispute, though
+its vote counts in every other way. If that leaves too few backers, the poller raises a dispute too.
 
 The command exits with 2 for a wrong option, with 1 if it can't print the report, and with 102 if
 it's refused memory. Nothing else limits a scenario's size. A million blocks, over all libraries,
@@ -69,7 +70,7 @@ take about 140 MB in items of 8 blocks, and up to 460 MB in tiny or huge items. 
 and dispute takes about 1 KB more. A poll's time grows with the square of the peers that it invites,
 so a very rare edition slows a run of many thousands of libraries.
 
-Those figures are for the default sample and network. A vote takes 32 bytes for each of its item's
+Those figures are for the default sample and network. A vote takes 33 bytes for each of its item's
 blocks, while it travels and until its poll ends. So with huge items, wide polls or many delayed
 messages can take several GB.
 
@@ -174,10 +175,11 @@ A *quorum* is `--quorum` peers. A *strong majority* is `--majority` percent of t
 counting the poller's own. Once a quorum has voted, a block is:
 - *sound* if a strong majority holds the poller's bytes, or if more than half do and no two of the
   other copies match.
-- *outvoted* if a strong majority holds the same other bytes, and those peers, its *backers*, are
-  a quorum. If they hold more than half of the copies, and no two of the rest match, the poller's
-  included, only the poller's copy counts against that majority. So 1-4-1 is judged as 4 of 5, while
-  1-3-1-1 and 1-6-2 are judged on all of their copies.
+- *outvoted* if a strong majority holds the same other bytes, and its *backers* are a quorum. Those
+  are the holders who didn't have the block in dispute when they voted. If more than half of the
+  copies hold those bytes, and no two of the rest match, the poller's included, only the
+  poller's copy counts against the majority. So 1-4-1 is judged as 4 of 5, while 1-3-1-1 and 1-6-2
+  are judged on all of their copies.
 - *short of votes* if other bytes have a strong majority of all the copies, but no quorum. It's
   neither repaired nor disputed. Every block is short of votes if no quorum voted.
 - *divided* otherwise.
@@ -194,7 +196,8 @@ Votes:
 - A poll starts with no votes. One counts exactly when it arrives during the voting, is its sender's
   first answer, comes from an invited library, and is for this poll, item and edition.
 - A poll's number is never used twice, so a vote from an earlier poll never counts.
-- A node's own vote gives its copy's edition and present bytes, and names the poll that asked.
+- A node's own vote gives its copy's edition, present bytes and disputed blocks, and names the poll
+  that asked.
 - Voting stays open until all who were invited have answered, or its deadline has come. The votes
   are judged at the next tick, unless the poll is first dropped by a crash, a ruling about the same
   item, or a request for another poll.
@@ -205,12 +208,13 @@ Votes:
 
 Repairs and disputes:
 - Apart from decay and a curator's reversal, a block changes only to bytes that outvote it in the
-  poll in progress.
+  poll in progress. More than half of the copies compared hold them, and a quorum backs them.
 - Bytes that two libraries share are never set aside as random damage.
 - When the votes are judged, every divided block goes into dispute. No poll changes a disputed
   block, and a dispute stays open until a curator closes that very one.
 - The node then starts fetching each outvoted block that isn't in dispute, and takes the agreed
   bytes if they arrive before the fetch ends, and still outvote what the block holds then.
+- Only a backer is asked for a block. A repair's record names all of its backers, and nobody else.
 - Unless a crash or a ruling ends the poll, a node asks every backer before it gives up on a block.
   A request for another poll can still end the fetch before their answers arrive.
 - A repair is owed from the start of its first fetch, and keeps that date. It stays owed exactly
@@ -261,7 +265,8 @@ one error, writes nothing to standard output, and exits with 2.
 - That the draw is even, so that every peer gets its turn.
 - That damage does get repaired: that invitations and reminders go out, that voting and fetching
   last as long as they should, and that backers are asked in the right order.
-- Which libraries a dispute or a repair names, and the counts of votes and audits.
+- Which libraries a dispute names, that a repair names each backer once and in order, and the counts
+  of votes and audits.
 - That the network, or a drill's links, hand over only what a node sent, under its real name.
 - In both kinds of run: the parsing of the options, the crashes and outages, that each running node
   ticks every hour, and the printed report.

@@ -2,7 +2,8 @@
 import ./names { Digest, Edition, ItemId, LibraryId, PollId, digest_of }
 import ./polls { Ballot, Poll }
 import ./verdicts {
-  Policy, camps, holders, is_agreed, is_backing, is_divided, is_short_of_votes, is_sound, judge,
+  Policy, backers_of, camps, is_agreed, is_backer, is_backing, is_divided, is_short_of_votes,
+  is_sound, judge,
 }
 
 pub data Repair {
@@ -28,7 +29,7 @@ pub data Dispute {
 
 pub data ClosedDispute { dispute: Dispute, closed_at: Moment }
 
-// The outvoted blocks, each with the peers who hold the bytes that won.
+// The outvoted blocks, each with the peers who back the bytes that won.
 pub type WantedBlocks = Map<Int, List<LibraryId>>
 
 pub data Findings { is_conclusive: Bool, wanted: WantedBlocks }
@@ -56,7 +57,7 @@ pub type Holding {
   // A block that's waiting for a curator isn't owed a repair.
   claim every block, _ in @owed { 0 <= block < @blocks.size and not @disputes.has(block) }
   // A curator names a dispute by its block.
-  claim every block, dispute in @disputes { dispute.block == block }
+  claim every block, dispute in @disputes { dispute.block == block and 0 <= block < @blocks.size }
   // A dispute stays open, just as it was raised, until it's closed by name.
   claim every method except [close_dispute] {
     @closed_disputes == old @closed_disputes
@@ -73,19 +74,33 @@ pub fn Holding.new(item: ItemId, edition: Edition, take blocks: List<List<u8>>) 
   Holding { item, edition, blocks }
 }
 
-// The ballot says which item and edition the copy is, and what each of its blocks holds now.
+// The ballot says which item and edition the copy is, what each of its blocks holds now, and which
+// are in dispute.
 pub spec fn describes(ballot: Ballot, holding: Holding) -> Bool {
   ballot.item == holding.item
     and ballot.edition == holding.edition
     and ballot.digests.size == holding.blocks.size
     and every block in 0..holding.blocks.size {
       ballot.digests[block] == digest_of(holding.blocks[block])
+        and ballot.disputes(block) == holding.disputes.has(block)
     }
 }
 
 // Reads every block afresh. A stored digest would hide the very damage that polls look for.
 pub fn Holding.ballot(self, poll: PollId) -> Ballot {
-  Ballot { poll, item: @item, edition: @edition, digests: @blocks.map(bytes => digest_of(bytes)) }
+  claim result.poll == poll and describes(result, self)
+
+  digests = @blocks.map(bytes => digest_of(bytes))
+  var in_dispute = List.filled(@blocks.size, false)
+  for block, _ in @disputes {
+    invariant in_dispute.size == @blocks.size and every other in 0..@blocks.size {
+      in_dispute[other] == (@disputes.has(other) and not _rest.has(other))
+    }
+
+    in_dispute[block] = true
+  }
+
+  Ballot { poll, item: @item, edition: @edition, digests, in_dispute }
 }
 
 fn Holding.is_subject_of(self, poll: Poll) -> Bool {
@@ -147,12 +162,15 @@ spec fn owed_after(
   if needs_repair(before, poll, policy, block) { now } else { none }
 }
 
-pub spec fn has_every_backer(wanted: WantedBlocks, poll: Poll) -> Bool {
-  every block, backers in wanted {
-    every vote in poll.votes {
-      if is_backing(vote, poll, block) { backers.has(vote.voter) }
-    }
+// These are all of the block's backers, and nobody else.
+spec fn are_the_backers(libraries: [LibraryId], poll: Poll, block: Int) -> Bool {
+  (every library in libraries { is_backer(library, poll, block) }) and every vote in poll.votes {
+    if is_backing(vote, poll, block) { libraries.has(vote.voter) }
   }
+}
+
+pub spec fn lists_the_backers(wanted: WantedBlocks, poll: Poll) -> Bool {
+  every block, backers in wanted { are_the_backers(backers, poll, block) }
 }
 
 // Acts on a finished poll: raises a dispute for each divided block, and lists the outvoted ones,
@@ -168,7 +186,7 @@ pub fn Holding.audit(edit self, poll: Poll, policy: Policy, now: Moment) -> Find
     if needs_repair(old self, poll, policy, block) { result.wanted.has(block) }
   }
 
-  claim has_every_backer(result.wanted, poll)
+  claim lists_the_backers(result.wanted, poll)
   claim every block, _ in result.wanted { @owed.has(block) }
   claim if poll.votes.size < policy.quorum { result.wanted.is_empty() }
 
@@ -198,7 +216,7 @@ pub fn Holding.audit(edit self, poll: Poll, policy: Policy, now: Moment) -> Find
         }
     }
 
-    invariant has_every_backer(findings.wanted, poll)
+    invariant lists_the_backers(findings.wanted, poll)
     invariant every done, _ in findings.wanted { done < block and @owed.has(done) }
     invariant if poll.votes.size < policy.quorum { findings.wanted.is_empty() }
 
@@ -208,7 +226,7 @@ pub fn Holding.audit(edit self, poll: Poll, policy: Policy, now: Moment) -> Find
       :too_few => findings.is_conclusive = false
       :outvoted(_) | :divided if @disputes.has(block) => {}
       :outvoted(winner) => {
-        findings.wanted[block] = holders(poll, block, winner)
+        findings.wanted[block] = backers_of(poll, block, winner)
         if not @owed.has(block) { @owed[block] = now }
       }
       :divided => {
@@ -254,6 +272,7 @@ pub fn Holding.repair(
       and repair.block == block
       and repair.replaced == (old @blocks)[block]
       and repair.installed == bytes
+      and are_the_backers(repair.backers, poll, block)
   }
 
   if not @is_subject_of(poll) or not 0 <= block < @blocks.size { return false }
@@ -271,7 +290,7 @@ pub fn Holding.repair(
     block,
     replaced,
     installed: bytes,
-    backers: holders(poll, block, digest),
+    backers: backers_of(poll, block, digest),
     vote_count: poll.votes.size,
     camps: camps(poll, block, own),
   })

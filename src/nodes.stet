@@ -2,14 +2,14 @@
 // messages that arrive, and returns the messages to send.
 import random { Rng }
 import ./holdings {
-  Holding, Repair, WantedBlocks, describes, has_every_backer, is_acted_on, is_audit_of, is_prefix,
-  is_reversed, is_reversible, needs_repair,
+  Holding, Repair, WantedBlocks, describes, is_acted_on, is_audit_of, is_prefix, is_reversed,
+  is_reversible, lists_the_backers, needs_repair,
 }
 import ./messages { BlockRequest, Envelope, Message }
 import ./names { Edition, ItemId, LibraryId, PollId, digest_of }
 import ./polls { Poll, Reception, Vote, is_recorded }
 import ./rosters { Roster }
-import ./verdicts { Policy, is_agreed, is_backing }
+import ./verdicts { Policy, is_agreed, is_backer, is_backing }
 
 const voting_time = 12h
 const fetching_time = 12h
@@ -91,9 +91,9 @@ pub type Node {
         and after.ends_at == before.ends_at
     }
   }
-  // A fetch leaves out none of a block's backers.
+  // A fetch leaves out none of a block's backers, and lists nobody else.
   claim if @round is some(round) and round.phase is :fetching(wanted) {
-    has_every_backer(wanted, round.poll)
+    lists_the_backers(wanted, round.poll)
   }
   // Only a tick counts as an attempt to ask. A requested poll starts with none.
   claim every pub method except [tick, request_poll] {
@@ -280,6 +280,13 @@ pub fn Node.tick(edit self, now: Moment, edit rng: Rng) -> List<Envelope> {
   claim if @round is some(after) and after.phase is :fetching(wanted) and after.attempt >= 2 {
     identical(@round, old @round)
       or every block, _ in wanted { asks_every_backer(result, after.poll, block) }
+  }
+
+  // Nobody but a backer is asked for a block.
+  claim every envelope in result {
+    if envelope.message is :block_request(request) {
+      @round is some(round) and is_backer(envelope.recipient, round.poll, request.block)
+    }
   }
 
   // The voting stays open until it's over, and doesn't open again.

@@ -2,7 +2,15 @@
 import ./names { Digest, Edition, ItemId, LibraryId, PollId }
 
 // What a voter's copy held when it was asked, as one digest for each block.
-pub data Ballot { poll: PollId, item: ItemId, edition: Edition, digests: List<Digest> }
+pub data Ballot {
+  poll: PollId,
+  item: ItemId,
+  edition: Edition,
+  digests: List<Digest>,
+  in_dispute: List<Bool>,  // whether each block was waiting for the voter's curator
+}
+
+pub fn Ballot.disputes(self, block: Int) -> Bool { @in_dispute.get(block) == true }
 
 pub data Vote { voter: LibraryId, ballot: Ballot }
 

@@ -13,13 +13,22 @@ pub data Policy {
 
 pub type Verdict =
   | sound             // a strong majority holds the poller's bytes, or all dissent is random damage
-  | outvoted(Digest)  // a strong majority, and a quorum, holds these other bytes
-  | divided           // the result is too close to call
+  | outvoted(Digest)  // a strong majority holds these other bytes, and a quorum backs them
+  | divided           // the result is too close to call, or its winners dispute it themselves
   | too_few           // there aren't enough votes to say
 
 // How many peers voted that the block has this digest.
 pub spec fn support(poll: Poll, block: Int, digest: Digest) -> Int {
   poll.votes.count(vote => vote.ballot.digests.get(block) == digest)
+}
+
+// The voter held the bytes with this digest, and didn't have the block in dispute.
+spec fn backs(vote: Vote, block: Int, digest: Digest) -> Bool {
+  vote.ballot.digests.get(block) == digest and not vote.ballot.disputes(block)
+}
+
+spec fn backer_count(poll: Poll, block: Int, digest: Digest) -> Int {
+  poll.votes.count(vote => backs(vote, block, digest))
 }
 
 // How many of the copies compared have this digest, counting the poller's.
@@ -32,16 +41,21 @@ spec fn copy_count(poll: Poll, block: Int, own: Digest, digest: Digest) -> Int {
 pub spec fn is_agreed(poll: Poll, policy: Policy, block: Int, own: Digest, digest: Digest) -> Bool {
   share = support(poll, block, digest)
   digest != own
-    and share >= policy.quorum
+    and backer_count(poll, block, digest) >= policy.quorum
     and (has_strong_majority(poll, policy, block, own, digest)
       or (is_dissent_random(poll, block, own, digest)
         and share * 100 >= policy.majority * (share + 1)))
 }
 
-// The vote is for bytes that more than half of the copies hold. No others can be agreed on.
+// The vote backs bytes that more than half of the copies hold. No others can be agreed on.
 pub spec fn is_backing(vote: Vote, poll: Poll, block: Int) -> Bool {
   vote.ballot.digests.get(block) is some(digest)
+    and backs(vote, block, digest)
     and support(poll, block, digest) * 2 > poll.votes.size + 1
+}
+
+pub spec fn is_backer(library: LibraryId, poll: Poll, block: Int) -> Bool {
+  any vote in poll.votes { vote.voter == library and is_backing(vote, poll, block) }
 }
 
 spec fn has_strong_majority(
@@ -85,16 +99,28 @@ pub spec fn is_short_of_votes(poll: Poll, policy: Policy, block: Int, own: Diges
   }
 }
 
-// The peers who voted that the block has this digest.
-pub fn holders(poll: Poll, block: Int, digest: Digest) -> List<LibraryId> {
-  claim result.size == support(poll, block, digest)
+fn holder_count(poll: Poll, block: Int, digest: Digest) -> Size {
+  claim result == support(poll, block, digest)
+
+  poll.votes.count(vote => vote.ballot.digests.get(block) == digest)
+}
+
+// The peers who voted that the block has this digest, apart from those who had it in dispute.
+pub fn backers_of(poll: Poll, block: Int, digest: Digest) -> List<LibraryId> {
+  claim result.size == backer_count(poll, block, digest)
   claim every vote in poll.votes {
-    if vote.ballot.digests.get(block) == digest { result.has(vote.voter) }
+    if backs(vote, block, digest) { result.has(vote.voter) }
+  }
+
+  claim every backer in result {
+    any vote in poll.votes { vote.voter == backer and backs(vote, block, digest) }
   }
 
   var found = List<LibraryId>()
   for vote in poll.votes {
-    if vote.ballot.digests.get(block) == digest { found.push(vote.voter) }
+    if vote.ballot.digests.get(block) == digest and not vote.ballot.disputes(block) {
+      found.push(vote.voter)
+    }
   }
 
   found
@@ -133,6 +159,9 @@ pub fn judge(poll: Poll, policy: Policy, block: Int, own: Digest) -> Verdict {
     support(poll, block, winner) > poll.votes.size + 1 - support(poll, block, winner)
   }
 
+  // A block is never overwritten on the word of libraries that dispute it themselves.
+  claim if result is :outvoted(winner) { backer_count(poll, block, winner) >= policy.quorum }
+
   // Bytes that two libraries share are never set aside as random damage.
   claim if result is :outvoted(winner)
       and not has_strong_majority(poll, policy, block, own, winner) {
@@ -143,14 +172,14 @@ pub fn judge(poll: Poll, policy: Policy, block: Int, own: Digest) -> Verdict {
   if poll.votes.size < policy.quorum { return :too_few }
 
   copies = poll.votes.size + 1
-  own_share = holders(poll, block, own).size + 1
+  own_share = holder_count(poll, block, own) + 1
   if policy.is_strong(own_share, copies) { return :sound }
   if own_share * 2 > copies {
     return if is_rest_scattered(poll, block, own, own) { :sound } else { :divided }
   }
 
   leader = leading_digest(poll, block) else return :divided
-  share = holders(poll, block, leader).size
+  share = holder_count(poll, block, leader)
   is_strong = policy.is_strong(share, copies)
   if share < policy.quorum {
     return if is_strong { :too_few } else { :divided }
@@ -158,7 +187,8 @@ pub fn judge(poll: Poll, policy: Policy, block: Int, own: Digest) -> Verdict {
 
   overrules = is_strong
     or (policy.is_strong(share, share + 1) and is_rest_scattered(poll, block, own, leader))
-  if overrules { :outvoted(leader) } else { :divided }
+  is_backed = backers_of(poll, block, leader).size >= policy.quorum
+  if overrules and is_backed { :outvoted(leader) } else { :divided }
 }
 
 // The digest that the peers voted for, if they have more than half of the copies compared.
@@ -171,7 +201,7 @@ fn leading_digest(poll: Poll, block: Int) -> Digest? {
 
   for vote in poll.votes {
     digest = vote.ballot.digests[block]
-    if holders(poll, block, digest).size * 2 > poll.votes.size + 1 { return digest }
+    if holder_count(poll, block, digest) * 2 > poll.votes.size + 1 { return digest }
   }
 
   none
@@ -183,6 +213,6 @@ fn is_rest_scattered(poll: Poll, block: Int, own: Digest, common: Digest) -> Boo
 
   poll.votes.all(vote => {
     digest = vote.ballot.digests[block]
-    digest == common or (digest != own and holders(poll, block, digest).size <= 1)
+    digest == common or (digest != own and holder_count(poll, block, digest) <= 1)
   })
 }

@@ -25,7 +25,14 @@ fn Library.repair_with(edit self, bytes: [u8], now: Moment) {
   var rng = random.new(1)
   invitations = @node.tick(now, edit rng)
   :invitation(poll, _) = invitations[0].message else panic("a poll begins with its invitations")
-  ballot = Ballot { poll, item, edition: first_edition, digests: [digest_of(bytes)] }
+  ballot = Ballot {
+    poll,
+    item,
+    edition: first_edition,
+    digests: [digest_of(bytes)],
+    in_dispute: [false],
+  }
+
   for invitation in invitations { _ = @node.receive(invitation.recipient, :vote(ballot), now) }
 
   _ = @node.tick(now, edit rng)
