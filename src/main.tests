@@ -1182,3 +1182,34 @@ test "a library backs only the blocks that it didn't dispute when it voted" with
     expect run_drill(drill, "--days 2") == CommandResult { stdout: expected }
   })
 }
+
+test "a remark at the end of a hold is a mistake, and not more words" with scenarios {
+  with_tool(() => {
+    drill = """
+      hold oak gazette 1 cover news
+      hold elm gazette 1 cover news
+      hold ash gazette 1 cover news
+      hold fir gazette 1 cover news
+      hold yew gazette 1 cover smudge # suspect
+
+      """
+    stderr = "audit: line 5: a field can't begin with #, as a comment needs a line of its own\n"
+    expect run_drill(drill, "--days 1") == CommandResult { exit_code: 2, stderr }
+  })
+}
+
+test "a lone CR is a mistake, even in a comment" with scenarios {
+  with_tool(() => {
+    drill = """
+      hold oak gazette 1 cover news
+      hold elm gazette 1 cover news
+      hold ash gazette 1 cover news
+      hold fir gazette 1 cover news
+      # A lone CR would hide this event.\rat 0 0 damage fir gazette 1 x
+
+      """
+    stderr =
+      "audit: line 5: a line can't have a control character, apart from tabs and its LF or CRLF\n"
+    expect run_drill(drill, "--days 1") == CommandResult { exit_code: 2, stderr }
+  })
+}
