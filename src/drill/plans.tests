@@ -91,3 +91,51 @@ fn mistake_in(text: Str) -> Text? {
 test "a drill has to hold something" {
   expect parse(each("", "\n", "# hold oak gazette 1 news\n")) fails :nothing_held
 }
+
+const every_kind_of_line = """
+  # a comment
+  hold oak gazette 1 cover news
+
+  hold elm atlas 2 north
+  at 0 0 damage oak gazette 1 torn
+  at 0 0 crash elm 1
+  at 0 0 link elm oak 3
+  at 0 0 close elm atlas 0
+  at 0 0 recatalog elm atlas 1
+  at 0 0 reverse oak gazette 1
+  at 0 0 poll elm atlas
+  hold ash atlas 2 south
+  """
+
+// Returns the drill with the text put in at that offset, and the number of the line that it's on.
+fn insert_at(offset: Int, text: Str) -> (Text, Int) {
+  before = every_kind_of_line[..offset]
+  ("{before}{text}{every_kind_of_line[offset..]}", before.count("\n") + 1)
+}
+
+fn mistaken_line(text: Str) -> Int? {
+  _ = parse(text) catch :on_line(line, _) { return line }
+  none
+}
+
+test "a control character anywhere is its line's mistake, unless it's a tab or a line ending" {
+  code = each(0..=0x9f)
+  if code is 0x09 | 0x0a | 0x20..=0x7e { return }
+
+  for offset in 0..=every_kind_of_line.size {
+    (drill, line) = insert_at(offset, "{Char(u8(code))}")
+    expect mistaken_line(drill) == if drill.contains("\r\n") { none } else { some(line) }
+  }
+}
+
+test "any field that begins with # is its line's mistake, outside a comment" {
+  for offset in 1..=every_kind_of_line.size {
+    previous = every_kind_of_line[offset - 1]
+    if previous == '\n' { continue }  // That would make the line a comment.
+
+    for text in [if previous == ' ' { "#" } else { " #" }, "\t#why"] {
+      (drill, line) = insert_at(offset, text)
+      expect mistaken_line(drill) == if line == 1 { none } else { some(line) }
+    }
+  }
+}
