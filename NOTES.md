@@ -90,8 +90,9 @@
 - `drill` has to be the first argument. A drill's numbers are plain digits, with no sign. A
   byte-order mark at its start is skipped.
 - A drill is UTF-8 text. Any other file counts as unreadable.
-- A drill's names and words are compared and printed exactly as they're written, even if they have
-  control characters. A `#` that doesn't begin a line's first field is an ordinary character.
+- A drill's names and words are compared and printed exactly as they're written.
+- The control characters that a drill can't have are U+0000 to U+001F and U+007F to U+009F, apart
+  from tabs and line endings. A CR with no LF after it is one of them, even at the end of the file.
 - Damage that leaves the same word, and a recatalog as the same edition, are listed like any other.
   That recatalog ends the poll in progress, but keeps the copy's audit and what it's owed.
 - A message that's on its way arrives as it would have, even if its link changes or its sender

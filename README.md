@@ -141,8 +141,10 @@ that short. A fetch that starts at hour 2 refuses requests in hours 3 and 4 if i
 once, and up to hour 6 if they don't.
 
 A drill is UTF-8 text, with spaces or tabs between its fields. Blank lines are skipped, and so are
-those whose first field begins with `#`. Days and blocks count from 0, and HOUR is 0 to 23. Other
-numbers start at 1, and none exceeds 1000000.
+comments, whose first field begins with `#`. On any other line, a field that begins with `#` is a
+mistake, though a word like `no#5` is fine. A control character is a mistake even in a comment,
+apart from tabs, and line endings of LF or CRLF. Days and blocks count from 0, and HOUR is 0 to 23.
+Other numbers start at 1, and none exceeds 1000000.
 
 Libraries are ordered by their first `hold`. Each one's first poll is due at day 0, hour 0, and its
 items take turns in `hold` order. A poll invites every other library, and one without the item stays

@@ -15,11 +15,11 @@ fn lists_for(drill: Str, settings: Settings) -> (List<Text>, List<Text>) {
 }
 
 test "names and words are printed as written, in columns that line up on a screen" {
-  drill = "hold 国会図書館 a\u{200e} 1 x\u{1} y\nat 0 0 damage 国会図書館 a\u{200e} 0 x\u{2}\nhold é a 1 z"
+  drill = "hold 国会図書館 a\u{200e} 1 x\u{2028} y\nat 0 0 damage 国会図書館 a\u{200e} 0 x\u{2029}\nhold é a 1 z"
   (history, copies) = lists_for(drill, Settings { days: 1 })
-  expect history == ["0    0     国会図書館  a\u{200e}     0      damaged: x\u{1} -> x\u{2}"]
+  expect history == ["0    0     国会図書館  a\u{200e}     0      damaged: x\u{2028} -> x\u{2029}"]
   expect copies == [
-    "国会図書館  a\u{200e}     1        never       -     -         x\u{2} y",
+    "国会図書館  a\u{200e}     1        never       -     -         x\u{2029} y",
     "é           a     1        never       -     -         z",
   ]
 }

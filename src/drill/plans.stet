@@ -36,6 +36,8 @@ pub fn Plan.library_name(self, library: LibraryId) -> Str { @libraries.key_at(In
 pub fn Plan.item_name(self, item: ItemId) -> Str { @items.key_at(Int(item)) }
 
 pub type Problem =
+  | control_character
+  | misplaced_comment
   | malformed(expected: Text)
   | bad_number(field: Text, low: Int, high: Int)
   | no_words
@@ -47,6 +49,9 @@ pub type Problem =
 
 fn explain(problem: Problem) -> LogLine {
   match problem {
+    :control_character =>
+      "a line can't have a control character, apart from tabs and its LF or CRLF"
+    :misplaced_comment => "a field can't begin with #, as a comment needs a line of its own"
     :malformed(expected) => "expected {expected}"
     :bad_number(field, low, high) => "the {field} must be a number from {low} to {high}"
     :no_words => "a copy needs at least one word"
@@ -82,9 +87,11 @@ pub fn parse(text: Str) -> Plan {
 }
 
 fn Plan.add_line(edit self, line: Int, fields: [Str]) {
+  if fields.any(field => field.has_controls()) { fail Problem.control_character }
+  if fields.is_empty() or fields[0].starts_with("#") { return }
+  if fields.any(field => field.starts_with("#")) { fail Problem.misplaced_comment }
+
   match fields {
-    [] => {}
-    [first, ..] if first.starts_with("#") => {}
     ["hold", library, item, edition, ..] => @add_hold(library, item, edition, fields[4..])
     ["hold", ..] => fail Problem.malformed("hold LIBRARY ITEM EDITION WORD...")
     ["at", day, hour, _, ..] => {

@@ -37,7 +37,7 @@ test "comments, blank lines, tabs, CRLF and a byte-order mark are allowed, and l
 }
 
 test "only spaces and tabs end a word" {
-  word = each("#2", "a\rb", "a\u{c}b", "a\u{a0}b", "a\u{2028}b")
+  word = each("no#5", "a\u{a0}b", "a\u{2028}b")
   expect parse("hold oak gazette 1 {word}\n").holds[gazette].words == [copy word.bytes]
 }
 
@@ -56,7 +56,8 @@ test "a line with a mistake is refused, and the first such line is the one that'
     ("at 0 0 crash oak 0", "the HOURS must be a number from 1 to 1000000"),
     ("at 0 0 crash oak +1", "the HOURS must be a number from 1 to 1000000"),
     ("at 0 0 crash oak 99999999999999999999", "the HOURS must be a number from 1 to 1000000"),
-    ("at 0 0 crash oak 1 # why", `expected "crash LIBRARY HOURS"`),
+    ("at 0 0 crash oak 1 why", `expected "crash LIBRARY HOURS"`),
+    ("at 0 0 crash oak 1 #why", "a field can't begin with #, as a comment needs a line of its own"),
     ("at 0 0 crash yew 1", "no earlier line has library yew hold anything"),
     ("at 0 0 link oak", `expected "link FROM TO DELAY..."`),
     ("at 0 0 link oak yew", "no earlier line has library yew hold anything"),
