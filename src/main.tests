@@ -1213,3 +1213,11 @@ test "a lone CR is a mistake, even in a comment" with scenarios {
     expect run_drill(drill, "--days 1") == CommandResult { exit_code: 2, stderr }
   })
 }
+
+test "the curators don't visit after the run's last day" with scenarios {
+  with_tool(() => {
+    faults = "--revised 1 --miscataloged 1 --decay 0 --crash 0 --loss 0 --repeat 0 --delay 0"
+    expect run_command("--libraries 5 --items 1 --days 2 --curator-days 2 {faults}").stdout
+      .contains("10 raised, 10 still open")
+  })
+}
