@@ -100,3 +100,26 @@ test "a list that's cut keeps its top, and says how long it was" {
   expect short.starts_with("Items longest without an audit (3 of 10)\n")
   expect rows_of(short) == rows_of(neglect_list(world, 10))[..3]
 }
+
+type FewDays = Int where 1 <= it <= 4
+
+// Each day that the report names, in a list's first column or after the word "day".
+fn days_named(text: Str) -> List<Int> {
+  dated = text.split_text("\n\n").filter(list => list.contains("\nday "))
+  words = text.words().list()
+  var days = dated.flat_map(list => rows_of(list).map(row => number(row[0])))
+  for at in 1..words.size {
+    if words[at - 1] == "day" and words[at].to_int() is some(day) { days.push(day) }
+  }
+
+  days
+}
+
+test "a report names no day after the run's last" (
+  seed: Int,
+  days: FewDays,
+  curator_days: FewDays,
+) {
+  world = run(Scenario { ..eventful, seed, days, curator_days, items: 2, decay: 0.1 })
+  expect days_named(report(world, 1000)).all(day => day < days)
+}

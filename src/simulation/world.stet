@@ -35,8 +35,16 @@ pub fn run(scenario: Scenario) -> World {
       and arrived == Envelope { sender, recipient: node.id, message }
   }
 
+  // The curators never visit after the run's last day.
+  claim before curator.visit_all(_, moment) { moment < start + 24h * scenario.days }
+
   var world = World(scenario)
-  for _ in 0..scenario.days { world.run_day() }
+  for day in 0..scenario.days {
+    invariant world.now == start + 24h * day
+
+    world.run_day()
+  }
+
   world
 }
 
@@ -48,8 +56,15 @@ fn World.new(scenario: Scenario) -> World {
 }
 
 fn World.run_day(edit self) {
+  claim @now == old @now + 24h
+
   @decay_disks()
-  for _ in 0..24 { @run_hour() }
+  for hour in 0..24 {
+    invariant @now == old @now + 1h * hour
+
+    @run_hour()
+  }
+
   if whole_days(@now - start) % @scenario.curator_days == 0 {
     curator.visit_all(edit @libraries, @now)
   }

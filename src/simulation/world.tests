@@ -105,6 +105,14 @@ test "a lone miscataloged edition is taken for damage, and its curator gets it b
   expect world.total(holding => holding.reversals.size) == 1
 }
 
+test "the curators visit on their day, if the run includes it" {
+  var world = world_with_miscataloged(4)
+  (days, closed) = each((5, 0), (6, 9))
+  world.run_days(days)
+  disputes = world.libraries.flat_map(library => library.node.holdings[ItemId(0)].closed_disputes)
+  expect disputes.map(dispute => dispute.closed_at) == List.filled(closed, start + 5 * 24h)
+}
+
 test "the scenario's quorum decides whether a block is repaired" {
   (quorum, repairs) = each((2, 1), (5, 1), (6, 0))
   var world = World(Scenario { ..calm, libraries: 6, quorum })
