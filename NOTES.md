@@ -33,6 +33,7 @@
 14. Requests for polls never change the order in which a library's items take their regular turns.
 15. A refused request changes nothing but the history.
 16. Bytes that two libraries share are never set aside as random damage.
+17. A report shows nothing that happens after the run's last day.
 
 ## Other rules
 - By default a repair takes 3 peers, who also hold 75% of the copies compared. The poller's own copy

@@ -64,6 +64,11 @@ And a block that's damaged at too many libraries can't be repaired: no bytes hav
 and a curator can't put in new ones. A library doesn't back a block that it has in dispute, though
 its vote counts in every other way. If that leaves too few backers, the poller raises a dispute too.
 
+The curators visit at the start of day 30, day 60 and so on, or as `--curator-days` says. Days count
+from 0, so a visit on day N takes a run of more than N days. **Closing a dispute doesn't mend its
+block.** Just after a visit, few disputes are open however many blocks are damaged, so read
+`damaged at the end` too.
+
 The command exits with 2 for a wrong option, with 1 if it can't print the report, and with 102 if
 it's refused memory. Nothing else limits a scenario's size. A million blocks, over all libraries,
 take about 140 MB in items of 8 blocks, and up to 460 MB in tiny or huge items. Each library, repair
@@ -246,6 +251,7 @@ No message or ruling makes a node panic as it handles it, and nor does judging a
   options, for the whole run.
 - A node hears only what the network hands over, under the sender's name that's on it.
 - A block that's undamaged before the curators' visit has the same bytes after it.
+- The curators never visit after the run's last day.
 
 ### Proved of a drill
 
@@ -272,7 +278,8 @@ one error, writes nothing to standard output, and exits with 2.
 - That the network, or a drill's links, hand over only what a node sent, under its real name.
 - In both kinds of run: the parsing of the options, the crashes and outages, that each running node
   ticks every hour, and the printed report.
-- In a drawn run: the network's faults, the decay, and the rest of what the curators do.
+- In a drawn run: the network's faults, the decay, that the curators come when they're due, and the
+  rest of what they do.
 - In a drill:
   - The parsing, and that it finds every mistake.
   - That each event happens once and on time, and that messages arrive on time and in order.

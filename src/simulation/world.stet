@@ -58,15 +58,14 @@ fn World.new(scenario: Scenario) -> World {
 fn World.run_day(edit self) {
   claim @now == old @now + 24h
 
+  day = whole_days(@now - start)
+  if day > 0 and day % @scenario.curator_days == 0 { curator.visit_all(edit @libraries, @now) }
+
   @decay_disks()
   for hour in 0..24 {
     invariant @now == old @now + 1h * hour
 
     @run_hour()
-  }
-
-  if whole_days(@now - start) % @scenario.curator_days == 0 {
-    curator.visit_all(edit @libraries, @now)
   }
 }
 
