@@ -50,16 +50,16 @@ test "the defaults give the report in README.md" with scenarios {
 
       Repairs, reversed and then newest first (3 of 136)
       day  library  item  block  votes   status
-      10   5        15    0      4 of 5  reversed on day 30
       10   5        15    4      5 of 5  reversed on day 30
+      10   5        15    0      4 of 5  reversed on day 30
       358  8        5     6      8 of 8  stands
 
       Repairs still owed, oldest first: none
 
       Disputes, open and then newest first (2 of 2)
       day  library  item  block  split  status
-      30   5        15    4      1-5    closed on day 30
       30   5        15    0      1-1-4  closed on day 30
+      30   5        15    4      1-5    closed on day 30
 
       Items longest without an audit (3 of 20)
       item  days  library  edition  last audit
@@ -153,9 +153,9 @@ test "fetches that are under way at the end are listed as owed" with scenarios {
 
       Repairs, reversed and then newest first (3 of 5)
       day  library  item  block  votes   status
-      0    1        0     1      8 of 8  stands
-      0    7        0     13     8 of 8  stands
+      0    11       0     5      8 of 8  stands
       0    7        0     6      8 of 8  stands
+      0    7        0     13     8 of 8  stands
 
       Repairs still owed, oldest first (3 of 4)
       day  library  item  block
@@ -1216,8 +1216,41 @@ test "a lone CR is a mistake, even in a comment" with scenarios {
 
 test "the curators don't visit after the run's last day" with scenarios {
   with_tool(() => {
+    expected = """
+      5 libraries, 1 item of 8 blocks, 2 days, seed 1
+
+      Crashes   0 in all
+      Messages  79 sent, 0 lost, 0 repeated, 0 delayed
+      Votes     34 counted, 0 for other editions, 0 repeated, 0 too late, 0 uninvited
+      Polls     10 started, 8 conclusive
+      Blocks    0 struck by decay, 0 damaged at the end
+      Repairs   0 made, 0 reversed
+      Disputes  10 raised, 10 still open
+
+      Repairs, reversed and then newest first: none
+
+      Repairs still owed, oldest first: none
+
+      Disputes, open and then newest first (10 of 10)
+      day  library  item  block  split  status
+      1    3        0     0      3-2    open
+      1    3        0     4      3-2    open
+      0    2        0     0      3-2    open
+      0    2        0     4      3-2    open
+      0    0        0     0      2-3    open
+      0    0        0     4      2-3    open
+      0    4        0     0      3-2    open
+      0    4        0     4      3-2    open
+      0    1        0     0      2-3    open
+      0    1        0     4      2-3    open
+
+      Items longest without an audit (1 of 1)
+      item  days  library  edition  last audit
+      0     1     2        1        day 0
+
+      """
     faults = "--revised 1 --miscataloged 1 --decay 0 --crash 0 --loss 0 --repeat 0 --delay 0"
-    expect run_command("--libraries 5 --items 1 --days 2 --curator-days 2 {faults}").stdout
-      .contains("10 raised, 10 still open")
+    expect run_command("--libraries 5 --items 1 --days 2 --curator-days 2 {faults}")
+      == CommandResult { stdout: expected }
   })
 }
