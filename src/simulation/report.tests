@@ -123,3 +123,51 @@ test "a report names no day after the run's last" (
   world = run(Scenario { ..eventful, seed, days, curator_days, items: 2, decay: 0.1 })
   expect days_named(report(world, 1000)).all(day => day < days)
 }
+
+// `place` is the library, the item and the block.
+data Happening { is_in_first_group: Bool, at: Moment, place: [Int; 3] }
+
+// The day and place of each, found by winding the clock back an hour at a time for each group.
+fn newest_first(happenings: [Happening], days: Int) -> List<List<Int>> {
+  var rows = List<List<Int>>()
+  for is_first in [true, false] {
+    group = happenings.filter(one => one.is_in_first_group == is_first)
+    for hour in reverse 0..24 * days {
+      places = group.filter(one => one.at == start + 1h * hour).map(one => one.place)
+      for place in places.sorted() { rows.push([hour / 24, place[0], place[1], place[2]]) }
+    }
+  }
+
+  rows
+}
+
+fn days_and_places(list: Str) -> List<List<Int>> {
+  if list.ends_with(": none\n") { return [] }
+  rows_of(list).map(row => row[..4].map(word => number(word)))
+}
+
+test "repairs and disputes go by group, newest hour, library, item and block" (seed: Int) {
+  world = run(Scenario { ..eventful, seed, days: 6, curator_days: 3, items: 3, decay: 0.05 })
+  var repairs = List<Happening>(), disputes = List<Happening>()
+  for id, library in world.libraries {
+    for item, holding in library.node.holdings {
+      for index, repair in holding.repairs {
+        place = [id, Int(item), repair.block]
+        is_in_first_group = holding.reversals.has(index)
+        repairs.push(Happening { is_in_first_group, at: repair.at, place })
+      }
+
+      open = holding.disputes.values()
+      for index, dispute in open + holding.closed_disputes.map(closed => closed.dispute) {
+        place = [id, Int(item), dispute.block]
+        is_in_first_group = index < open.size
+        disputes.push(Happening { is_in_first_group, at: dispute.raised_at, place })
+      }
+    }
+  }
+
+  for rows in [3, 1000] {
+    expect days_and_places(repair_list(world, rows)) == newest_first(repairs, 6).first_items(rows)
+    expect days_and_places(dispute_list(world, rows)) == newest_first(disputes, 6).first_items(rows)
+  }
+}
