@@ -32,16 +32,16 @@ The same options always give the same run, and `--seed` picks another. The first
 
     Repairs, reversed and then newest first (3 of 136)
     day  library  item  block  votes   status
-    10   5        15    0      4 of 5  reversed on day 30
     10   5        15    4      5 of 5  reversed on day 30
+    10   5        15    0      4 of 5  reversed on day 30
     358  8        5     6      8 of 8  stands
 
     Repairs still owed, oldest first: none
 
     Disputes, open and then newest first (2 of 2)
     day  library  item  block  split  status
-    30   5        15    4      1-5    closed on day 30
     30   5        15    0      1-1-4  closed on day 30
+    30   5        15    4      1-5    closed on day 30
 
     Items longest without an audit (3 of 20)
     item  days  library  edition  last audit
@@ -54,6 +54,9 @@ reversed, even if its block has changed again. `split` is how many libraries hel
 the block, with the poller's first. An audit means that a copy was compared, not that it's sound.
 A repair is owed from the day that a poll agrees on it, until the block is repaired, is found sound
 or goes into dispute, or its copy is recataloged as another edition.
+
+Within their groups, repairs and disputes go by the day and hour at which they were made or raised,
+newest first. Ties go by library, item and block, lowest first.
 
 Here library 5 had cataloged a second edition of item 15 as the first, so two of its blocks were
 taken for damage, until the curator reversed that. Items 5 and 16 each have an edition that too few

@@ -96,8 +96,19 @@ fn format_list<Rank: Ordered + Plain>(
 // The first day is day 0.
 pub fn day_of(moment: Moment) -> Int { whole_days(moment - start) }
 
+// Ranks a repair or a dispute by its group, then newest first, and then by where it happened.
+fn rank_of(
+  is_in_first_group: Bool,
+  at: Moment,
+  library: LibraryId,
+  item: ItemId,
+  block: Int,
+) -> [Int; 5] {
+  [if is_in_first_group { 0 } else { 1 }, -at.seconds(), Int(library), Int(item), block]
+}
+
 fn repair_list(world: World, max_rows: Size) -> Text {
-  var rows = List<Row<(Int, Int)>>()
+  var rows = List<Row<[Int; 5]>>()
   for library in world.libraries {
     for item, holding in library.node.holdings {
       for index, repair in holding.repairs {
@@ -117,7 +128,8 @@ fn repair_list(world: World, max_rows: Size) -> Text {
           votes,
           status,
         ]
-        rows.push(Row { rank: (if holding.reversals.has(index) { 0 } else { 1 }, -day), cells })
+        rank = rank_of(holding.reversals.has(index), repair.at, library.node.id, item, repair.block)
+        rows.push(Row { rank, cells })
       }
     }
   }
@@ -150,7 +162,7 @@ fn owed_list(world: World, max_rows: Size) -> Text {
 }
 
 fn dispute_list(world: World, max_rows: Size) -> Text {
-  var rows = List<Row<(Int, Int)>>()
+  var rows = List<Row<[Int; 5]>>()
   for library in world.libraries {
     id = library.node.id
     for item, holding in library.node.holdings {
@@ -174,12 +186,12 @@ fn dispute_row(
   item: ItemId,
   dispute: Dispute,
   closed_at: Moment?,
-) -> Row<(Int, Int)> {
+) -> Row<[Int; 5]> {
   day = day_of(dispute.raised_at)
   split = dispute.camps.map(camp => "{camp.size}").join("-")
   status = if closed_at is some(moment) { "closed on day {day_of(moment)}" } else { "open" }
   Row {
-    rank: (if closed_at is none { 0 } else { 1 }, -day),
+    rank: rank_of(closed_at is none, dispute.raised_at, library, item, dispute.block),
     cells: ["{day}", "{library}", "{item}", "{dispute.block}", split, status],
   }
 }
