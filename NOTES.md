@@ -1,10 +1,6 @@
 # Notes
 
 ## Open questions about the spec
-- **May a request for a poll cut a fetch short?** The ticket has it drop any poll in progress, but
-  it's not a ruling, so rule 8 forbids that while a block is missing and only its first backer has
-  been asked. I kept rule 8: such a request is refused. In a drill, that's at most the 4 hours after
-  a fetch starts. If the request should win, rule 8 needs a third exception.
 - **Should a repair go ahead if, during its fetch, the block is damaged to match an odd peer's?** It
   was agreed with that peer set aside, but now two libraries share those bytes. I kept rule 16: the
   odd peers count again. If that costs the majority, the block stays as it is, and stays owed.
@@ -18,10 +14,12 @@
 3. A library counts once in a poll, however often its vote arrives.
 4. A vote from an earlier poll never counts, even after a crash.
 5. The bytes that a repair replaces are never lost, and every repair can be reversed.
-6. A divided poll goes to a curator, and no poll changes that block until the curator is done.
+6. If a poll's votes are judged and a block is divided, it goes to the poller's curator. No poll
+   changes the poller's own copy of that block until the curator is done.
 7. An item isn't called audited unless enough libraries compared it.
 8. Unless a crash or a ruling ends the poll, my node asks every backer before it gives up on a
-   block.
+   block. So a request for a poll is refused while a fetch has a block missing, and has asked only
+   its first backer.
 9. An agreed repair is never forgotten. It's owed from the moment that a poll starts to fetch the
    block, through crashes and later polls, until the block is repaired, is found sound or goes into
    dispute, or the copy is recataloged as another edition.
