@@ -34,8 +34,9 @@
 17. A report shows nothing that happens after the run's last day.
 
 ## Other rules
-- By default a repair takes 3 peers, who also hold 75% of the copies compared. The poller's own copy
-  is one of those copies. The settings can't go below 2 peers or 51%.
+- By default a repair takes 3 peers, who also hold 75% of the copies compared, apart from any
+  that rule 1 sets aside. The poller's own copy is one of those copies. The settings can't go below
+  2 peers or 51%.
 - A silent peer doesn't count against a repair.
 - Odd peers are only set aside to make a repair. If it would still lack the majority or the quorum,
   the block is judged on all of the copies. The report's totals of votes always include them.

@@ -190,8 +190,8 @@ counting the poller's own. Once a quorum has voted, a block is:
   copies hold those bytes, and no two of the rest match, the poller's included, only the
   poller's copy counts against the majority. So 1-4-1 is judged as 4 of 5, while 1-3-1-1 and 1-6-2
   are judged on all of their copies.
-- *short of votes* if other bytes have a strong majority of all the copies, but no quorum. It's
-  neither repaired nor disputed. Every block is short of votes if no quorum voted.
+- *short of votes* if other bytes have a strong majority of all the copies, but fewer holders than a
+  quorum. It's neither repaired nor disputed. Every block is short of votes if no quorum voted.
 - *divided* otherwise.
 
 A *tick* is when a node does what's due, which in a run is every hour that it's up.

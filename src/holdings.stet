@@ -278,6 +278,7 @@ pub fn Holding.repair(
   if not @is_subject_of(poll) or not 0 <= block < @blocks.size { return false }
   if @disputes.has(block) { return false }
 
+  // Every backer may send the block, and those that come after the repair needn't be judged.
   digest = digest_of(bytes)
   own = digest_of(@blocks[block])
   if digest == own or judge(poll, policy, block, own) != :outvoted(digest) { return false }
