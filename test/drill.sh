@@ -14,6 +14,10 @@ for_each() { seq 0 "$1" | sed "s/.*/$2/"; }
 "$PROGRAM" drill libraries.txt --days 2 > out
 expect_count 1 'repaired: smudge -> news, backed by library0 .* library299$'
 
+{ for_each 199 'hold odd& gazette 1 x&'; for_each 200 'hold good& gazette 1 news'; } > odd.txt
+"$PROGRAM" drill odd.txt --days 1 > out
+expect_count 200 'repaired: x[0-9]+ -> news, backed by good0 .* good200$'
+
 { for_each 49999 'hold oak item& 1 news'; for_each 49999 'hold elm item& 1 news'; } > items.txt
 "$PROGRAM" drill items.txt > out
 expect_count 100000 ' never '
