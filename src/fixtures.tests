@@ -17,8 +17,7 @@ pub fn blocks_of(letters: Str) -> List<List<u8>> {
 
 pub fn ballot_for(letters: Str, poll: PollId = poll_id) -> Ballot {
   digests = blocks_of(letters).map(block => digest_of(block))
-  in_dispute = List.filled(digests.size, false)
-  Ballot { poll, item: journal, edition: first_edition, digests, in_dispute }
+  Ballot { poll, item: journal, edition: first_edition, digests, in_dispute: [] }
 }
 
 // A poll that has invited libraries 1 to `peer_count`.

@@ -91,12 +91,13 @@ pub fn Holding.ballot(self, poll: PollId) -> Ballot {
   claim result.poll == poll and describes(result, self)
 
   digests = @blocks.map(bytes => digest_of(bytes))
-  var in_dispute = List.filled(@blocks.size, false)
+  var in_dispute = List<Bool>()
   for block, _ in @disputes {
-    invariant in_dispute.size == @blocks.size and every other in 0..@blocks.size {
-      in_dispute[other] == (@disputes.has(other) and not _rest.has(other))
+    invariant every other in 0..@blocks.size {
+      (in_dispute.get(other) == true) == (@disputes.has(other) and not _rest.has(other))
     }
 
+    in_dispute.grow_to(@blocks.size, false)
     in_dispute[block] = true
   }
 

@@ -7,7 +7,7 @@ pub data Ballot {
   item: ItemId,
   edition: Edition,
   digests: List<Digest>,
-  in_dispute: List<Bool>,  // whether each block was waiting for the voter's curator
+  in_dispute: List<Bool>,  // whether each block was waiting for a curator, or empty if none was
 }
 
 pub fn Ballot.disputes(self, block: Int) -> Bool { @in_dispute.get(block) == true }

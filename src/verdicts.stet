@@ -199,12 +199,20 @@ fn leading_digest(poll: Poll, block: Int) -> Digest? {
     (result == digest) == (support(poll, block, digest) * 2 > poll.votes.size + 1)
   }
 
-  for vote in poll.votes {
+  // Votes that differ cancel out in pairs, so a majority outlasts the rest (Boyer and Moore).
+  var leader = (try poll.votes.first()).ballot.digests[block], lead = 0
+  for at, vote in poll.votes {
+    invariant 0 <= lead <= at and every seen: Digest {
+      count = poll.votes[..at].count(earlier => earlier.ballot.digests.get(block) == seen)
+      count * 2 <= if seen == leader { at + lead } else { at - lead }
+    }
+
     digest = vote.ballot.digests[block]
-    if holder_count(poll, block, digest) * 2 > poll.votes.size + 1 { return digest }
+    if lead == 0 { leader = digest }
+    lead += if digest == leader { 1 } else { -1 }
   }
 
-  none
+  if holder_count(poll, block, leader) * 2 > poll.votes.size + 1 { leader } else { none }
 }
 
 // Whether no two of the copies that lack the common digest match, counting the poller's.

@@ -30,7 +30,7 @@ fn Library.repair_with(edit self, bytes: [u8], now: Moment) {
     item,
     edition: first_edition,
     digests: [digest_of(bytes)],
-    in_dispute: [false],
+    in_dispute: [],
   }
 
   for invitation in invitations { _ = @node.receive(invitation.recipient, :vote(ballot), now) }
