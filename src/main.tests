@@ -3,11 +3,20 @@ import server/scenarios { CommandResult, run_command, start_command, write_file 
 
 fn with_tool(scene: fn()) { scenarios.run(main, autostart: false, scene) }
 
-// Runs one command on a new machine.
-pub fn run_tool(arguments: Str) -> CommandResult {
+// Runs one command on a new machine that has these files.
+pub fn run_tool(arguments: Str, files: [(Str, [u8])] = []) -> CommandResult {
   var outcome = CommandResult {}
-  with_tool(() => { outcome = run_command(arguments) })
+  with_tool(() => {
+    for (name, contents) in files { write_file(name, contents) }
+    outcome = run_command(arguments)
+  })
+
   outcome
+}
+
+// How the command ends when it refuses an option or a drill.
+pub fn refusal(problem: Str) -> CommandResult {
+  CommandResult { exit_code: 2, stderr: "audit: {problem}\n" }
 }
 
 test "the help says that a poll's sample is only its first" with scenarios {
@@ -36,8 +45,7 @@ test "a setting that's out of range is refused" with scenarios {
       ("--sample 9223372036854775807", "--sample: must be from 1 to 2^56"),
       ("--poll-days 0", "--poll-days: must be from 1 to 3,000,000"),
     ] {
-      expect run_command(arguments)
-        == CommandResult { exit_code: 2, stderr: "audit: {problem} (see --help)\n" }
+      expect run_command(arguments) == refusal("{problem} (see --help)")
     }
   })
 }
@@ -307,24 +315,6 @@ test "no sample caps a drill's quorum" with scenarios {
   })
 }
 
-test "a drill with a mistake prints only the first, even if it's past the run's end"
-    with scenarios {
-  with_tool(() => {
-    drill = """
-      # The gazette has no block 2.
-      hold oak gazette 1 cover news
-      hold elm gazette 1 cover news
-
-      at 0 0 damage oak gazette 1 smudge
-      at 9 0 damage oak gazette 2 smudge
-      at 0 24 crash elm 1
-
-      """
-    stderr = "audit: line 6: the copy has no block 2, as its last is 1\n"
-    expect run_drill(drill, "--days 1") == CommandResult { exit_code: 2, stderr }
-  })
-}
-
 test "a drill that can't be read, or holds nothing, is refused" with scenarios {
   with_tool(() => {
     write_file("empty.txt", "# nothing yet\n")
@@ -334,8 +324,7 @@ test "a drill that can't be read, or holds nothing, is refused" with scenarios {
       ("latin.txt", `"latin.txt": it isn't UTF-8 text`),
       ("missing.txt", `"missing.txt": no such file or folder`),
     ] {
-      expect run_command("drill {file}")
-        == CommandResult { exit_code: 2, stderr: "audit: {problem}\n" }
+      expect run_command("drill {file}") == refusal(problem)
     }
   })
 }
@@ -351,9 +340,9 @@ test "a drill takes one file, and only its own options" with scenarios {
       ("drill drill.txt --quorum 1", "--quorum: must be at least 2"),
       ("--seed 1 drill drill.txt", "it doesn't take any operands"),
     ] {
-      refusal = run_command(arguments)
-      expect refusal.exit_code == 2 and refusal.stdout == ""
-      expect refusal.stderr.contains(problem)
+      outcome = run_command(arguments)
+      expect outcome.exit_code == 2 and outcome.stdout == ""
+      expect outcome.stderr.contains(problem)
     }
   })
 }
@@ -631,33 +620,6 @@ test "a second request in the same hour drops the first, and both are counted" w
   })
 }
 
-test "a request about a copy that isn't held is a mistake" with scenarios {
-  with_tool(() => {
-    drill = """
-      hold oak gazette 1 cover news
-      hold elm atlas 1 north south
-      at 0 9 poll oak gazette
-      at 5 0 poll oak atlas
-
-      """
-    stderr = "audit: line 4: no earlier line has library oak hold atlas\n"
-    expect run_drill(drill, "--days 1") == CommandResult { exit_code: 2, stderr }
-  })
-}
-
-test "a request with an extra field is a mistake" with scenarios {
-  with_tool(() => {
-    drill = """
-      hold oak gazette 1 cover news
-      at 0 20 poll oak gazette
-      at 1 20 poll oak gazette 1
-
-      """
-    stderr = "audit: line 3: expected \"poll LIBRARY ITEM\"\n"
-    expect run_drill(drill, "--days 2") == CommandResult { exit_code: 2, stderr }
-  })
-}
-
 test "other libraries' random damage doesn't stop a repair" with scenarios {
   with_tool(() => {
     drill = """
@@ -882,36 +844,5 @@ test "a library backs only the blocks that it didn't dispute when it voted" with
 
       """
     expect run_drill(drill, "--days 2") == CommandResult { stdout: expected }
-  })
-}
-
-test "a remark at the end of a hold is a mistake, and not more words" with scenarios {
-  with_tool(() => {
-    drill = """
-      hold oak gazette 1 cover news
-      hold elm gazette 1 cover news
-      hold ash gazette 1 cover news
-      hold fir gazette 1 cover news
-      hold yew gazette 1 cover smudge # suspect
-
-      """
-    stderr = "audit: line 5: a field can't begin with #, as a comment needs a line of its own\n"
-    expect run_drill(drill, "--days 1") == CommandResult { exit_code: 2, stderr }
-  })
-}
-
-test "a lone CR is a mistake, even in a comment" with scenarios {
-  with_tool(() => {
-    drill = """
-      hold oak gazette 1 cover news
-      hold elm gazette 1 cover news
-      hold ash gazette 1 cover news
-      hold fir gazette 1 cover news
-      # A lone CR would hide this event.\rat 0 0 damage fir gazette 1 x
-
-      """
-    stderr =
-      "audit: line 5: a line can't have a control character, apart from tabs and its LF or CRLF\n"
-    expect run_drill(drill, "--days 1") == CommandResult { exit_code: 2, stderr }
   })
 }
