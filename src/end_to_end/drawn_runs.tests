@@ -336,3 +336,41 @@ test "the curators don't visit after the run's last day" {
   expect run_calm("--libraries 5 --items 1 --days 2 --curator-days 2 --revised 1 --miscataloged 1")
     == CommandResult { stdout: expected }
 }
+
+test "the curators close the disputes at the start of their day" {
+  expected = """
+    5 libraries, 1 item of 8 blocks, 3 days, seed 1
+
+    Crashes   0 in all
+    Messages  119 sent, 0 lost, 0 repeated, 0 delayed
+    Votes     40 counted, 10 for other editions, 0 repeated, 6 too late, 0 uninvited
+    Polls     15 started, 8 conclusive
+    Blocks    0 struck by decay, 0 damaged at the end
+    Repairs   0 made, 0 reversed
+    Disputes  10 raised, 0 still open
+
+    Repairs, reversed and then newest first: none
+
+    Repairs still owed, oldest first: none
+
+    Disputes, open and then newest first (10 of 10)
+    day  library  item  block  split  status
+    1    3        0     0      3-2    closed on day 2
+    1    3        0     4      3-2    closed on day 2
+    0    2        0     0      3-2    closed on day 2
+    0    2        0     4      3-2    closed on day 2
+    0    0        0     0      2-3    closed on day 2
+    0    0        0     4      2-3    closed on day 2
+    0    4        0     0      3-2    closed on day 2
+    0    4        0     4      3-2    closed on day 2
+    0    1        0     0      2-3    closed on day 2
+    0    1        0     4      2-3    closed on day 2
+
+    Items longest without an audit (1 of 1)
+    item  days  library  edition  last audit
+    0     3     0        2        never
+
+    """
+  expect run_calm("--libraries 5 --items 1 --days 3 --curator-days 2 --revised 1 --miscataloged 1")
+    == CommandResult { stdout: expected }
+}

@@ -70,3 +70,37 @@ test "a drill's forged block isn't taken, and an outage stops rulings but not da
     """
   expect run_drill(drill, "--days 2") == CommandResult { stdout: expected }
 }
+
+test "a block that's damaged during its fetch to match an odd peer's stays owed" {
+  drill = """
+    # During the fetch, oak's block 0 comes to match fir's, and its block 1 doesn't.
+    hold oak gazette 1 smudge smudge
+    {holds("elm ash yew", "gazette 1 cover news")}
+    hold fir gazette 1 blot blot
+    at 0 3 damage oak gazette 0 blot
+    at 0 3 damage oak gazette 1 torn
+
+    """
+  expected = """
+    Votes  20 counted, 0 for other editions, 0 repeated, 0 too late, 0 uninvited
+    Polls  5 started, 5 conclusive
+
+    History
+    day  hour  library  item     block  event
+    0    3     oak      gazette  0      damaged: smudge -> blot
+    0    3     oak      gazette  1      damaged: smudge -> torn
+    0    4     oak      gazette  1      repaired: torn -> news, backed by elm ash yew
+    0    4     fir      gazette  0      repaired: blot -> cover, backed by elm ash yew
+    0    4     fir      gazette  1      repaired: blot -> news, backed by elm ash yew
+
+    Copies, longest without an audit first
+    library  item     edition  last audit  owed  disputed  words
+    oak      gazette  1        day 0       0     -         blot news
+    elm      gazette  1        day 0       -     -         cover news
+    ash      gazette  1        day 0       -     -         cover news
+    yew      gazette  1        day 0       -     -         cover news
+    fir      gazette  1        day 0       -     -         cover news
+
+    """
+  expect run_drill(drill, "--days 1") == CommandResult { stdout: expected }
+}

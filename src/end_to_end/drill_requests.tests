@@ -223,3 +223,39 @@ test "a second request in the same hour drops the first, and both are counted" {
     """
   expect run_drill(drill, "--days 1") == CommandResult { stdout: expected }
 }
+
+test "a request waits until every backer has been asked, but not for their answers" {
+  drill = """
+    # Elm, the first backer, can't answer. Oak asks the others at hour 6.
+    hold oak gazette 1 smudge
+    {holds("elm ash yew", "gazette 1 news")}
+    {holds("oak elm ash yew", "atlas 1 north")}
+    at 0 3 link elm oak
+    at 0 6 poll oak atlas
+    at 0 7 poll oak atlas
+    at 0 8 link elm oak 1
+
+    """
+  expected = """
+    Votes  15 counted, 0 for other editions, 0 repeated, 0 too late, 0 uninvited
+    Polls  5 started, 5 conclusive
+
+    History
+    day  hour  library  item   block  event
+    0    6     oak      atlas  -      refused: line 11
+    0    7     oak      atlas  -      poll requested
+
+    Copies, longest without an audit first
+    library  item     edition  last audit  owed  disputed  words
+    elm      atlas    1        never       -     -         north
+    ash      atlas    1        never       -     -         north
+    yew      atlas    1        never       -     -         north
+    oak      gazette  1        day 0       0     -         smudge
+    elm      gazette  1        day 0       -     -         news
+    ash      gazette  1        day 0       -     -         news
+    yew      gazette  1        day 0       -     -         news
+    oak      atlas    1        day 0       -     -         north
+
+    """
+  expect run_drill(drill, "--days 1") == CommandResult { stdout: expected }
+}

@@ -115,3 +115,35 @@ test "a drill's events happen by the clock, and its reversals go from the newest
     """
   expect run_drill(drill, "--days 2 --quorum 2 --majority 66") == CommandResult { stdout: expected }
 }
+
+test "any recatalog ends a fetch, but only another edition loses its audit and what's owed" {
+  drill = """
+    # Both rulings end a fetch. Only another edition takes away the audit and what's owed.
+    hold oak gazette 1 blot news
+    hold elm gazette 1 cover smudge
+    {holds("ash yew", "gazette 1 cover news")}
+    at 0 3 recatalog oak gazette 1
+    at 0 3 recatalog elm gazette 2
+    at 0 5 damage ash gazette 0 cover
+
+    """
+  expected = """
+    Votes  12 counted, 0 for other editions, 0 repeated, 0 too late, 0 uninvited
+    Polls  4 started, 4 conclusive
+
+    History
+    day  hour  library  item     block  event
+    0    3     oak      gazette  -      recataloged: 1 -> 1
+    0    3     elm      gazette  -      recataloged: 1 -> 2
+    0    5     ash      gazette  0      damaged: cover -> cover
+
+    Copies, longest without an audit first
+    library  item     edition  last audit  owed  disputed  words
+    elm      gazette  2        never       -     -         cover smudge
+    oak      gazette  1        day 0       0     -         blot news
+    ash      gazette  1        day 0       -     -         cover news
+    yew      gazette  1        day 0       -     -         cover news
+
+    """
+  expect run_drill(drill, "--days 1") == CommandResult { stdout: expected }
+}

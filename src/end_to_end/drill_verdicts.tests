@@ -251,3 +251,87 @@ test "a library backs only the blocks that it didn't dispute when it voted" {
     """
   expect run_drill(drill, "--days 2") == CommandResult { stdout: expected }
 }
+
+test "a copy with a block too few or too many is another edition" {
+  drill = """
+    \u{feff}# After a byte-order mark: one copy is cut short, and one has a block too many.
+    {holds("oak elm ash", "gazette 1 cover news")}
+    hold 国会図書館 gazette 1 cover smudge
+    hold café gazette 1 cover
+    hold fir gazette 1 cover news index
+
+    """
+  expected = """
+    Votes  12 counted, 18 for other editions, 0 repeated, 0 too late, 0 uninvited
+    Polls  6 started, 4 conclusive
+
+    History
+    day  hour  library     item     block  event
+    0    4     国会図書館  gazette  1      repaired: smudge -> news, backed by oak elm ash
+
+    Copies, longest without an audit first
+    library     item     edition  last audit  owed  disputed  words
+    café        gazette  1        never       -     -         cover
+    fir         gazette  1        never       -     -         cover news index
+    oak         gazette  1        day 0       -     -         cover news
+    elm         gazette  1        day 0       -     -         cover news
+    ash         gazette  1        day 0       -     -         cover news
+    国会図書館  gazette  1        day 0       -     -         cover news
+
+    """
+  expect run_drill(drill, "--days 1") == CommandResult { stdout: expected }
+}
+
+test "a block that's short of votes spoils the audit, but not another block's repair" {
+  drill = """
+    # For fir and yew, block 0 has a strong majority but no quorum. Block 1 has both.
+    {holds("oak elm ash", "gazette 1 cover news")}
+    hold fir gazette 1 x news
+    hold yew gazette 1 y smudge
+
+    """
+  expected = """
+    Votes  20 counted, 0 for other editions, 0 repeated, 0 too late, 0 uninvited
+    Polls  5 started, 3 conclusive
+
+    History
+    day  hour  library  item     block  event
+    0    4     yew      gazette  1      repaired: smudge -> news, backed by oak elm ash fir
+
+    Copies, longest without an audit first
+    library  item     edition  last audit  owed  disputed  words
+    fir      gazette  1        never       -     -         x news
+    yew      gazette  1        never       -     -         y news
+    oak      gazette  1        day 0       -     -         cover news
+    elm      gazette  1        day 0       -     -         cover news
+    ash      gazette  1        day 0       -     -         cover news
+
+    """
+  expect run_drill(drill, "--days 1 --quorum 4 --majority 60") == CommandResult { stdout: expected }
+}
+
+test "a majority of 100 turns a repair into a dispute" {
+  drill = """
+    {holds("oak elm ash fir", "gazette 1 cover news")}
+    hold yew gazette 1 cover smudge
+
+    """
+  expected = """
+    Votes  20 counted, 0 for other editions, 0 repeated, 0 too late, 0 uninvited
+    Polls  5 started, 5 conclusive
+
+    History
+    day  hour  library  item     block  event
+    0    2     yew      gazette  1      disputed: yew / oak elm ash fir
+
+    Copies, longest without an audit first
+    library  item     edition  last audit  owed  disputed  words
+    oak      gazette  1        day 0       -     -         cover news
+    elm      gazette  1        day 0       -     -         cover news
+    ash      gazette  1        day 0       -     -         cover news
+    fir      gazette  1        day 0       -     -         cover news
+    yew      gazette  1        day 0       -     1         cover smudge
+
+    """
+  expect run_drill(drill, "--days 1 --majority 100") == CommandResult { stdout: expected }
+}
