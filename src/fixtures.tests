@@ -8,6 +8,12 @@ pub const poller = LibraryId(0)
 pub const journal = ItemId(1)
 pub const first_edition = Edition(1)
 pub const poll_id = PollId { poller, number: 7 }
+pub const usual_policy = Policy { quorum: 3, majority: 75 }
+pub const start = Moment.epoch()
+
+// What a drawn block holds, and where it is in a copy. With so few values, they often coincide.
+pub type Letter = a | b | c
+pub type Position = Int where 0 <= it < 2
 
 pub fn libraries(numbers: [Int]) -> List<LibraryId> { numbers.map(number => LibraryId(number)) }
 
@@ -26,8 +32,6 @@ pub fn open_poll(peer_count: Size, block_count: Size = 1) -> Poll {
   Poll(poll_id, journal, first_edition, block_count, invited)
 }
 
-pub const usual_policy = Policy { quorum: 3, majority: 75 }
-
 // A poll in which libraries 1, 2 and so on have voted for these copies.
 pub fn poll_of(copies: [Str]) -> Poll {
   var poll = open_poll(copies.size, copies.first()?.size else 1)
@@ -37,8 +41,6 @@ pub fn poll_of(copies: [Str]) -> Poll {
 
   poll
 }
-
-pub const start = Moment.epoch()
 
 pub fn holding_of(letters: Str, item: ItemId = journal) -> Holding {
   Holding(item, first_edition, blocks_of(letters))

@@ -1,6 +1,6 @@
 import ./fixtures {
-  ballot_for, blocks_of, first_edition, holding_of, journal, libraries, open_poll, poll_id, poll_of,
-  start, usual_policy,
+  Letter, Position, ballot_for, blocks_of, first_edition, holding_of, journal, libraries, open_poll,
+  poll_id, poll_of, start, usual_policy,
 }
 import ./polls { Vote }
 
@@ -118,9 +118,6 @@ test "a reversal's dispute names the peers who sided with the poller too" {
   expect holding.reverse_repair(0, start)
   expect holding.disputes[0].camps == [libraries([0, 4]), libraries([1, 2, 3, 5, 6, 7])]
 }
-
-type Letter = a | b | c
-type Position = Int where 0 <= it < 2
 
 test "reversing the repairs, newest first, goes back through every earlier copy" (
   repairs: List<(Position, Letter)>,

@@ -1,26 +1,23 @@
 import ./fixtures {
-  ballot_for, blocks_of, first_edition, holding_of, journal, libraries, poller, start, usual_policy,
+  Position, ballot_for, blocks_of, first_edition, holding_of, journal, libraries, poller, start,
+  usual_policy,
 }
 import ./polls { Ballot }
 
 const config = Config { policy: usual_policy, sample_size: 4, poll_interval: 24h }
 
-fn node_holding(take collection: List<Holding>) -> Node {
-  Node(poller, config, Roster(5), collection, start)
-}
+type Hours = Int where 1 <= it <= 30
 
 fn poll_number(number: Int) -> PollId { PollId { poller, number } }
 
-// Returns what the node sends, in order of recipient.
-fn Node.tick_at(edit self, elapsed: Duration) -> ignorable List<Envelope> {
-  var rng = random.new(1)
-  @tick(start + elapsed, edit rng).sorted_by(envelope => envelope.recipient)
+fn request_for(block: Int, poll: Int = 1) -> BlockRequest {
+  BlockRequest { poll: poll_number(poll), item: journal, block }
 }
 
-fn Node.hear_votes(edit self, voters: [Int], letters: Str, poll: Int = 1) {
-  for voter in libraries(voters) {
-    _ = @receive(voter, :vote(ballot_for(letters, poll_number(poll))), start)
-  }
+// Nodes to start from
+
+fn node_holding(take collection: List<Holding>) -> Node {
+  Node(poller, config, Roster(5), collection, start)
 }
 
 // A node whose first poll has just begun.
@@ -30,8 +27,62 @@ fn polling_node(letters: Str) -> Node {
   node
 }
 
-fn recipients(envelopes: [Envelope]) -> List<Int> {
-  envelopes.map(envelope => Int(envelope.recipient))
+// A node that holds "ax", whose peers have all voted for "ab".
+fn outvoted_node() -> Node {
+  var node = polling_node("ax")
+  node.hear_votes([1, 2, 3, 4], "ab")
+  node
+}
+
+// What can happen to a node
+
+fn Node.tick_at(edit self, elapsed: Duration) -> ignorable List<Envelope> {
+  var rng = random.new(1)
+  @tick(start + elapsed, edit rng)
+}
+
+fn Node.request_at(edit self, item: ItemId, elapsed: Duration) -> Bool {
+  var rng = random.new(1)
+  @request_poll(item, start + elapsed, edit rng)
+}
+
+fn Node.hear_votes(edit self, voters: [Int], letters: Str, poll: Int = 1) {
+  for voter in libraries(voters) {
+    _ = @receive(voter, :vote(ballot_for(letters, poll_number(poll))), start)
+  }
+}
+
+fn Node.hear_block(edit self, request: BlockRequest, letter: Str) {
+  _ = @receive(LibraryId(1), :block_reply(request, copy letter.bytes), start)
+}
+
+// What it holds and sends
+
+fn Node.holds(self, letters: Str) -> Bool { @holdings[journal].blocks == blocks_of(letters) }
+
+// Who the messages are for, from the lowest library up.
+fn recipients(sent: [Envelope]) -> List<Int> {
+  sent.map(envelope => Int(envelope.recipient)).sorted()
+}
+
+// The block and the recipient of each request for a block, in the order that they were sent.
+fn fetches(sent: [Envelope]) -> List<(Int, Int)> {
+  sent.filter_map(envelope => {
+    :block_request(request) = envelope.message else return none
+    (request.block, Int(envelope.recipient))
+  })
+}
+
+// The hours, from `first` up to `end`, in which the node sends anything.
+fn Node.sending_hours(edit self, first: Int, end: Int) -> List<Int> {
+  var hours = List<Int>()
+  for minute in first * 60..end * 60 {
+    if @tick_at(1m * minute).is_empty() { continue }
+    expect minute % 60 == 0
+    hours.push(minute / 60)
+  }
+
+  hours
 }
 
 test "a node invites its peers, and reminds the silent ones until the poll closes" {
@@ -120,7 +171,7 @@ test "every set of peers is invited about equally often, for each item" {
   for day in 0..2000 {
     invitations = node.tick(start + 24h * day, edit rng)
     :invitation(_, item) = invitations[0].message else panic("a poll begins with its invitations")
-    polls.increment((item, recipients(invitations).sorted()))
+    polls.increment((item, recipients(invitations)))
   }
 
   // There are 10 ways to choose 3 of 5 peers, so each is due 100 times for each item, give or
@@ -135,23 +186,6 @@ test "every set of peers is invited about equally often, for each item" {
 test "a node that holds nothing doesn't poll" {
   var node = node_holding([])
   expect node.tick_at(0h).is_empty()
-}
-
-fn request_for(block: Int, poll: Int = 1) -> BlockRequest {
-  BlockRequest { poll: poll_number(poll), item: journal, block }
-}
-
-fn Node.hear_block(edit self, request: BlockRequest, letter: Str) {
-  _ = @receive(LibraryId(1), :block_reply(request, copy letter.bytes), start)
-}
-
-fn Node.holds(self, letters: Str) -> Bool { @holdings[journal].blocks == blocks_of(letters) }
-
-// A node that holds "ax", whose peers have all voted for "ab".
-fn outvoted_node() -> Node {
-  var node = polling_node("ax")
-  node.hear_votes([1, 2, 3, 4], "ab")
-  node
 }
 
 test "an outvoted block is asked of one backer, and then of all, until the right bytes come" {
@@ -177,26 +211,17 @@ test "a block is repaired even if only the last of its backers sends it" {
   expect node.holds("ab")
 }
 
-// Returns the block and the recipient of each request for a block, in the order that they're sent.
-fn Node.fetches_at(edit self, elapsed: Duration) -> List<(Int, Int)> {
-  var rng = random.new(1)
-  @tick(start + elapsed, edit rng).filter_map(envelope => {
-    :block_request(request) = envelope.message else return none
-    (request.block, Int(envelope.recipient))
-  })
-}
-
 test "requests go block by block, to each block's own backers in the order that they voted" {
   var node =
     Node(poller, Config { ..config, sample_size: 7 }, Roster(8), [holding_of("xyz")], start)
   node.tick_at(0h)
   node.hear_votes([5], "abC")
   node.hear_votes([2, 7, 1, 6, 3, 4], "abc")
-  expect node.fetches_at(1h) == [(0, 5), (1, 5), (2, 2)]
+  expect fetches(node.tick_at(1h)) == [(0, 5), (1, 5), (2, 2)]
 
   node.hear_block(request_for(0), "a")
   for elapsed in [5h, 9h] {
-    expect node.fetches_at(elapsed)
+    expect fetches(node.tick_at(elapsed))
       == [5, 2, 7, 1, 6, 3, 4].map(peer => (1, peer)) + [2, 7, 1, 6, 3, 4].map(peer => (2, peer))
   }
 }
@@ -205,16 +230,15 @@ test "a node that stalls past its deadline still asks the other backers, and giv
   var node = outvoted_node()
   node.tick_at(1h)
   resumed = each(13h, 24h)
-  expect node.fetches_at(resumed) == [(1, 1), (1, 2), (1, 3), (1, 4)]
+  expect fetches(node.tick_at(resumed)) == [(1, 1), (1, 2), (1, 3), (1, 4)]
 
   (wait, held) = each((4h - 1s, "ab"), (4h, "ax"))
-  expect node.fetches_at(resumed + wait).is_empty()
+  expect fetches(node.tick_at(resumed + wait)).is_empty()
   node.hear_block(request_for(1), "b")
   expect node.holds(held)
 }
 
 type Backers = Int where 3 <= it <= 12
-type Hours = Int where 1 <= it <= 30
 
 test "a node asks every backer while it can still take the block, however seldom it ticks" (
   backers: Backers,
@@ -238,18 +262,6 @@ test "a node asks every backer while it can still take the block, however seldom
   }
 
   expect node.holds("a")
-}
-
-// The hours, from `first` up to `end`, in which the node sends anything.
-fn Node.sending_hours(edit self, first: Int, end: Int) -> List<Int> {
-  var hours = List<Int>()
-  for minute in first * 60..end * 60 {
-    if @tick_at(1m * minute).is_empty() { continue }
-    expect minute % 60 == 0
-    hours.push(minute / 60)
-  }
-
-  hours
 }
 
 test "a node asks every 4 hours for 12 hours, and then waits out its poll interval" {
@@ -384,11 +396,6 @@ test "a curator can reverse either of two repairs, and then the other" {
   expect node.holds(halfway)
   expect node.apply_ruling(journal, :reverse_repair(1 - first), start)
   expect node.holds("xy")
-}
-
-fn Node.request_at(edit self, item: ItemId, elapsed: Duration) -> Bool {
-  var rng = random.new(1)
-  @request_poll(item, start + elapsed, edit rng)
 }
 
 test "votes for a poll that a request dropped don't count in the requested one" {
@@ -556,8 +563,6 @@ fn voted_copy(held: Str, opinions: [Opinion], peer: Int) -> Text {
 fn other_letter(letter: u8) -> u8 {
   if letter == 'a' { 'b' } else { 'a' }
 }
-
-type Position = Int where 0 <= it < 2
 
 type Event =
   | poll([Opinion; 2], has_quorum: Bool)

@@ -1,5 +1,5 @@
 import random
-import ./fixtures { poll_of, usual_policy }
+import ./fixtures { Letter, poll_of, usual_policy }
 import ./names { digest_of }
 
 // Judges a one-block item that the poller holds as "a".
@@ -51,7 +51,6 @@ test "a majority of 100 never repairs, since the poller's own copy disagrees" {
   expect verdict_of("b b b b b b", Policy { quorum: 2, majority: 100 }) == :divided
 }
 
-type Letter = a | b | c
 type SmallQuorum = Int where 2 <= it <= 5
 
 test "matches a tally by hand" (letters: List<Letter>, quorum: SmallQuorum, majority: Majority) {

@@ -1,8 +1,7 @@
 import random
 import /src/holdings { Holding }
 import /src/messages { BlockRequest }
-import /src/names { LibraryId, digest_of }
-import /src/polls { Ballot }
+import /src/names { LibraryId }
 import ./library { found_libraries }
 import ./publisher { first_edition, published_block, second_edition }
 import ./scenario { Scenario }
@@ -25,14 +24,7 @@ fn Library.repair_with(edit self, bytes: [u8], now: Moment) {
   var rng = random.new(1)
   invitations = @node.tick(now, edit rng)
   :invitation(poll, _) = invitations[0].message else panic("a poll begins with its invitations")
-  ballot = Ballot {
-    poll,
-    item,
-    edition: first_edition,
-    digests: [digest_of(bytes)],
-    in_dispute: [],
-  }
-
+  ballot = Holding(item, first_edition, [bytes]).ballot(poll)
   for invitation in invitations { _ = @node.receive(invitation.recipient, :vote(ballot), now) }
 
   _ = @node.tick(now, edit rng)
