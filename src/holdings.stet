@@ -1,10 +1,8 @@
 // A library's copy of one item, and its history. Only this module changes a block.
+import ./backers { WantedBlocks, are_majority_backers, backers_of, lists_majority_backers }
 import ./names { Digest, Edition, ItemId, LibraryId, PollId, digest_of }
 import ./polls { Ballot, Poll }
-import ./verdicts {
-  Policy, backers_of, camps, is_agreed, is_backer, is_backing, is_divided, is_short_of_votes,
-  is_sound, judge,
-}
+import ./verdicts { Policy, camps, is_agreed, is_divided, is_short_of_votes, is_sound, judge }
 
 pub data Repair {
   at: Moment,
@@ -28,9 +26,6 @@ pub data Dispute {
 }
 
 pub data ClosedDispute { dispute: Dispute, closed_at: Moment }
-
-// The outvoted blocks, each with the peers who back the bytes that won.
-pub type WantedBlocks = Map<Int, List<LibraryId>>
 
 pub data Findings { is_conclusive: Bool, wanted: WantedBlocks }
 
@@ -163,17 +158,6 @@ spec fn owed_after(
   if needs_repair(before, poll, policy, block) { now } else { none }
 }
 
-// These are all of the block's backers, and nobody else.
-spec fn are_the_backers(libraries: [LibraryId], poll: Poll, block: Int) -> Bool {
-  (every library in libraries { is_backer(library, poll, block) }) and every vote in poll.votes {
-    if is_backing(vote, poll, block) { libraries.has(vote.voter) }
-  }
-}
-
-pub spec fn lists_the_backers(wanted: WantedBlocks, poll: Poll) -> Bool {
-  every block, backers in wanted { are_the_backers(backers, poll, block) }
-}
-
 // Acts on a finished poll: raises a dispute for each divided block, and lists the outvoted ones,
 // which are owed their repairs from now on.
 pub fn Holding.audit(edit self, poll: Poll, policy: Policy, now: Moment) -> Findings {
@@ -187,7 +171,7 @@ pub fn Holding.audit(edit self, poll: Poll, policy: Policy, now: Moment) -> Find
     if needs_repair(old self, poll, policy, block) { result.wanted.has(block) }
   }
 
-  claim lists_the_backers(result.wanted, poll)
+  claim lists_majority_backers(result.wanted, poll)
   claim every block, _ in result.wanted { @owed.has(block) }
   claim if poll.votes.size < policy.quorum { result.wanted.is_empty() }
 
@@ -217,7 +201,7 @@ pub fn Holding.audit(edit self, poll: Poll, policy: Policy, now: Moment) -> Find
         }
     }
 
-    invariant lists_the_backers(findings.wanted, poll)
+    invariant lists_majority_backers(findings.wanted, poll)
     invariant every done, _ in findings.wanted { done < block and @owed.has(done) }
     invariant if poll.votes.size < policy.quorum { findings.wanted.is_empty() }
 
@@ -273,7 +257,7 @@ pub fn Holding.repair(
       and repair.block == block
       and repair.replaced == (old @blocks)[block]
       and repair.installed == bytes
-      and are_the_backers(repair.backers, poll, block)
+      and are_majority_backers(repair.backers, poll, block)
   }
 
   if not @is_subject_of(poll) or not 0 <= block < @blocks.size { return false }

@@ -1,15 +1,16 @@
 // The rules that each library's node follows. A node uses no ports: it's given the time and the
 // messages that arrive, and returns the messages to send.
 import random { Rng }
+import ./backers { WantedBlocks, is_majority_backer, backs_majority, lists_majority_backers }
 import ./holdings {
-  Holding, Repair, WantedBlocks, describes, is_acted_on, is_audit_of, is_prefix, is_reversed,
-  is_reversible, lists_the_backers, needs_repair,
+  Holding, Repair, describes, is_acted_on, is_audit_of, is_prefix, is_reversed, is_reversible,
+  needs_repair,
 }
 import ./messages { BlockRequest, Envelope, Message }
 import ./names { Edition, ItemId, LibraryId, PollId, digest_of }
 import ./polls { Poll, Reception, Vote, is_recorded }
 import ./rosters { Roster }
-import ./verdicts { Policy, is_agreed, is_backer, is_backing }
+import ./verdicts { Policy, is_agreed }
 
 const voting_time = 12h
 const fetching_time = 12h
@@ -93,7 +94,7 @@ pub type Node {
   }
   // A fetch leaves out none of a block's backers, and lists nobody else.
   claim if @round is some(round) and round.phase is :fetching(wanted) {
-    lists_the_backers(wanted, round.poll)
+    lists_majority_backers(wanted, round.poll)
   }
   // Only a tick counts as an attempt to ask. A requested poll starts with none.
   claim every pub method except [tick, request_poll] {
@@ -218,7 +219,7 @@ spec fn asks(sent: [Envelope], poll: Poll, block: Int, recipient: LibraryId) -> 
 
 spec fn asks_every_backer(sent: [Envelope], poll: Poll, block: Int) -> Bool {
   every vote in poll.votes {
-    if is_backing(vote, poll, block) { asks(sent, poll, block, vote.voter) }
+    if backs_majority(vote, poll, block) { asks(sent, poll, block, vote.voter) }
   }
 }
 
@@ -285,7 +286,7 @@ pub fn Node.tick(edit self, now: Moment, edit rng: Rng) -> List<Envelope> {
   // Nobody but a backer is asked for a block.
   claim every envelope in result {
     if envelope.message is :block_request(request) {
-      @round is some(round) and is_backer(envelope.recipient, round.poll, request.block)
+      @round is some(round) and is_majority_backer(envelope.recipient, round.poll, request.block)
     }
   }
 

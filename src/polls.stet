@@ -110,3 +110,8 @@ pub fn Poll.awaited(self) -> List<LibraryId> { @invited.filter(peer => not @answ
 
 // The only answers that don't count are those for another edition.
 pub fn Poll.has_heard_other_edition(self) -> Bool { @answered.size > @votes.size }
+
+// How many peers voted that the block has this digest.
+pub spec fn support(poll: Poll, block: Int, digest: Digest) -> Int {
+  poll.votes.count(vote => vote.ballot.digests.get(block) == digest)
+}

@@ -1,6 +1,7 @@
 // What the votes of a poll say about each block.
+import ./backers { backer_count, backers_of }
 import ./names { Digest, LibraryId }
-import ./polls { Poll, Vote }
+import ./polls { Poll, support }
 
 // One peer's word is never enough, and a majority is more than half.
 pub type Quorum = Int where it >= 2, "must be at least 2"
@@ -17,20 +18,6 @@ pub type Verdict =
   | divided           // the result is too close to call, or its winners dispute it themselves
   | too_few           // there aren't enough votes to say
 
-// How many peers voted that the block has this digest.
-pub spec fn support(poll: Poll, block: Int, digest: Digest) -> Int {
-  poll.votes.count(vote => vote.ballot.digests.get(block) == digest)
-}
-
-// The voter held the bytes with this digest, and didn't have the block in dispute.
-spec fn backs(vote: Vote, block: Int, digest: Digest) -> Bool {
-  vote.ballot.digests.get(block) == digest and not vote.ballot.disputes(block)
-}
-
-spec fn backer_count(poll: Poll, block: Int, digest: Digest) -> Int {
-  poll.votes.count(vote => backs(vote, block, digest))
-}
-
 // How many of the copies compared have this digest, counting the poller's.
 spec fn copy_count(poll: Poll, block: Int, own: Digest, digest: Digest) -> Int {
   support(poll, block, digest) + (if digest == own { 1 } else { 0 })
@@ -45,17 +32,6 @@ pub spec fn is_agreed(poll: Poll, policy: Policy, block: Int, own: Digest, diges
     and (has_strong_majority(poll, policy, block, own, digest)
       or (is_dissent_random(poll, block, own, digest)
         and share * 100 >= policy.majority * (share + 1)))
-}
-
-// The vote backs bytes that more than half of the copies hold. No others can be agreed on.
-pub spec fn is_backing(vote: Vote, poll: Poll, block: Int) -> Bool {
-  vote.ballot.digests.get(block) is some(digest)
-    and backs(vote, block, digest)
-    and support(poll, block, digest) * 2 > poll.votes.size + 1
-}
-
-pub spec fn is_backer(library: LibraryId, poll: Poll, block: Int) -> Bool {
-  any vote in poll.votes { vote.voter == library and is_backing(vote, poll, block) }
 }
 
 spec fn has_strong_majority(
@@ -103,27 +79,6 @@ fn holder_count(poll: Poll, block: Int, digest: Digest) -> Size {
   claim result == support(poll, block, digest)
 
   poll.votes.count(vote => vote.ballot.digests.get(block) == digest)
-}
-
-// The peers who voted that the block has this digest, apart from those who had it in dispute.
-pub fn backers_of(poll: Poll, block: Int, digest: Digest) -> List<LibraryId> {
-  claim result.size == backer_count(poll, block, digest)
-  claim every vote in poll.votes {
-    if backs(vote, block, digest) { result.has(vote.voter) }
-  }
-
-  claim every backer in result {
-    any vote in poll.votes { vote.voter == backer and backs(vote, block, digest) }
-  }
-
-  var found = List<LibraryId>()
-  for vote in poll.votes {
-    if vote.ballot.digests.get(block) == digest and not vote.ballot.disputes(block) {
-      found.push(vote.voter)
-    }
-  }
-
-  found
 }
 
 // Groups the poller and the voters by the bytes that they hold, with the poller's group first.
