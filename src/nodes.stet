@@ -1,7 +1,7 @@
 // The rules that each library's node follows. A node uses no ports: it's given the time and the
 // messages that arrive, and returns the messages to send.
 import random { Rng }
-import ./backers { WantedBlocks, is_majority_backer, backs_majority, lists_majority_backers }
+import ./backers { WantedBlocks, backs_majority, is_majority_backer, lists_majority_backers }
 import ./holdings {
   Holding, Repair, describes, is_acted_on, is_audit_of, is_prefix, is_reversed, is_reversible,
   needs_repair,

@@ -13,10 +13,15 @@ pub data Policy {
 }
 
 pub type Verdict =
-  | sound             // a strong majority holds the poller's bytes, or all dissent is random damage
-  | outvoted(Digest)  // a strong majority holds these other bytes, and a quorum backs them
-  | divided           // the result is too close to call, or its winners dispute it themselves
-  | too_few           // there aren't enough votes to say
+  // A strong majority holds the poller's bytes, or most copies do and the rest are random damage.
+  | sound
+  // A quorum backs these other bytes, and they have a strong majority: of all the copies, or with
+  // the odd peers set aside, if most copies hold them and the rest are random damage.
+  | outvoted(Digest)
+  // The result is too close to call, or its winners dispute it themselves.
+  | divided
+  // There aren't enough votes to say.
+  | too_few
 
 // How many of the copies compared have this digest, counting the poller's.
 spec fn copy_count(poll: Poll, block: Int, own: Digest, digest: Digest) -> Int {
@@ -130,7 +135,7 @@ pub fn judge(poll: Poll, policy: Policy, block: Int, own: Digest) -> Verdict {
   own_share = holder_count(poll, block, own) + 1
   if policy.is_strong(own_share, copies) { return :sound }
   if own_share * 2 > copies {
-    return if is_rest_scattered(poll, block, own, own) { :sound } else { :divided }
+    return if are_odd_peers_scattered(poll, block, own) { :sound } else { :divided }
   }
 
   leader = leading_digest(poll, block) else return :divided
@@ -140,13 +145,20 @@ pub fn judge(poll: Poll, policy: Policy, block: Int, own: Digest) -> Verdict {
     return if is_strong { :too_few } else { :divided }
   }
 
+  // If no two of the losing copies match, the poller's included, they're all random damage. The odd
+  // peers are then set aside, which leaves only the poller's copy to count against the leader.
+  copies_without_odd_peers = share + 1
+  is_own_unshared = own_share == 1
   overrules = is_strong
-    or (policy.is_strong(share, share + 1) and is_rest_scattered(poll, block, own, leader))
+    or (policy.is_strong(share, copies_without_odd_peers)
+      and is_own_unshared
+      and are_odd_peers_scattered(poll, block, leader))
   is_backed = backers_of(poll, block, leader).size >= policy.quorum
   if overrules and is_backed { :outvoted(leader) } else { :divided }
 }
 
-// The digest that the peers voted for, if they have more than half of the copies compared.
+// The digest that the peers voted for, if they have more than half of the copies compared. It takes
+// two passes, since counting the holders of each vote's digest is too slow for a large, even split.
 fn leading_digest(poll: Poll, block: Int) -> Digest? {
   require 0 <= block < poll.block_count
 
@@ -170,12 +182,12 @@ fn leading_digest(poll: Poll, block: Int) -> Digest? {
   if holder_count(poll, block, leader) * 2 > poll.votes.size + 1 { leader } else { none }
 }
 
-// Whether no two of the copies that lack the common digest match, counting the poller's.
-fn is_rest_scattered(poll: Poll, block: Int, own: Digest, common: Digest) -> Bool {
+// The odd peers are those who lack the common digest. They're scattered if no two of them match.
+fn are_odd_peers_scattered(poll: Poll, block: Int, common: Digest) -> Bool {
   require 0 <= block < poll.block_count
 
   poll.votes.all(vote => {
     digest = vote.ballot.digests[block]
-    digest == common or (digest != own and holder_count(poll, block, digest) <= 1)
+    digest == common or holder_count(poll, block, digest) <= 1
   })
 }
