@@ -8,7 +8,7 @@ pub type WantedBlocks = Map<Int, List<LibraryId>>
 
 // The voter held the bytes with this digest, and didn't have the block in dispute.
 spec fn backs_digest(vote: Vote, block: Int, digest: Digest) -> Bool {
-  vote.ballot.digests.get(block) == digest and not vote.ballot.disputes(block)
+  vote.ballot.digests.get(block) == digest and not vote.ballot.disputed.has(block)
 }
 
 pub spec fn backer_count(poll: Poll, block: Int, digest: Digest) -> Int {
@@ -28,7 +28,7 @@ pub fn backers_of(poll: Poll, block: Int, digest: Digest) -> List<LibraryId> {
 
   var found = List<LibraryId>()
   for vote in poll.votes {
-    if vote.ballot.digests.get(block) == digest and not vote.ballot.disputes(block) {
+    if vote.ballot.digests.get(block) == digest and not vote.ballot.disputed.has(block) {
       found.push(vote.voter)
     }
   }

@@ -1,4 +1,5 @@
 // Small copies and polls for tests. A copy is written as text, with one letter for each block.
+import bitset { BitSet }
 import ./holdings { Holding }
 import ./names { Edition, ItemId, LibraryId, PollId, digest_of }
 import ./polls { Ballot, Poll, Vote }
@@ -23,7 +24,7 @@ pub fn blocks_of(letters: Str) -> List<List<u8>> {
 
 pub fn ballot_for(letters: Str, poll: PollId = poll_id) -> Ballot {
   digests = blocks_of(letters).map(block => digest_of(block))
-  Ballot { poll, item: journal, edition: first_edition, digests, in_dispute: [] }
+  Ballot { poll, item: journal, edition: first_edition, digests, disputed: BitSet() }
 }
 
 // A poll that has invited libraries 1 to `peer_count`.

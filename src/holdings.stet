@@ -1,4 +1,5 @@
 // A library's copy of one item, and its history. Only this module changes a block.
+import bitset { BitSet }
 import ./backers { WantedBlocks, are_majority_backers, backers_of, lists_majority_backers }
 import ./names { Digest, Edition, ItemId, LibraryId, PollId, digest_of }
 import ./polls { Ballot, Poll }
@@ -77,7 +78,7 @@ pub spec fn describes(ballot: Ballot, holding: Holding) -> Bool {
     and ballot.digests.size == holding.blocks.size
     and every block in 0..holding.blocks.size {
       ballot.digests[block] == digest_of(holding.blocks[block])
-        and ballot.disputes(block) == holding.disputes.has(block)
+        and ballot.disputed.has(block) == holding.disputes.has(block)
     }
 }
 
@@ -86,17 +87,9 @@ pub fn Holding.ballot(self, poll: PollId) -> Ballot {
   claim result.poll == poll and describes(result, self)
 
   digests = @blocks.map(bytes => digest_of(bytes))
-  var in_dispute = List<Bool>()
-  for block, _ in @disputes {
-    invariant every other in 0..@blocks.size {
-      (in_dispute.get(other) == true) == (@disputes.has(other) and not _rest.has(other))
-    }
-
-    in_dispute.grow_to(@blocks.size, false)
-    in_dispute[block] = true
-  }
-
-  Ballot { poll, item: @item, edition: @edition, digests, in_dispute }
+  var disputed = BitSet()
+  for block, _ in @disputes { disputed.add(block) }
+  Ballot { poll, item: @item, edition: @edition, digests, disputed }
 }
 
 fn Holding.is_subject_of(self, poll: Poll) -> Bool {

@@ -1,4 +1,5 @@
 // One poll about one item, and which votes count in it.
+import bitset { BitSet }
 import ./names { Digest, Edition, ItemId, LibraryId, PollId }
 
 // What a voter's copy held when it was asked, as one digest for each block.
@@ -7,10 +8,10 @@ pub data Ballot {
   item: ItemId,
   edition: Edition,
   digests: List<Digest>,
-  in_dispute: List<Bool>,  // whether each block was waiting for a curator, or empty if none was
+  // The blocks that were waiting for a curator. A large poll spends its time on making and moving
+  // ballots, and nearly all have no disputes. A BitSet is small, and allocates nothing while empty.
+  disputed: BitSet,
 }
-
-pub fn Ballot.disputes(self, block: Int) -> Bool { @in_dispute.get(block) == true }
 
 pub data Vote { voter: LibraryId, ballot: Ballot }
 
