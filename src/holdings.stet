@@ -3,7 +3,9 @@ import bitset { BitSet }
 import ./backers { WantedBlocks, are_majority_backers, backers_of, lists_majority_backers }
 import ./names { Digest, Edition, ItemId, LibraryId, PollId, digest_of }
 import ./polls { Ballot, Poll }
-import ./verdicts { Policy, camps, is_agreed, is_divided, is_short_of_votes, is_sound, judge }
+import ./verdicts {
+  Policy, Sides, is_agreed, is_divided, is_short_of_votes, is_sound, judge, sides_of,
+}
 
 pub data Repair {
   at: Moment,
@@ -13,18 +15,14 @@ pub data Repair {
   installed: List<u8>,
   backers: List<LibraryId>,
   vote_count: Size,
-  camps: List<List<LibraryId>>,  // how the poll split, for the dispute that a reversal raises
+  sides: Sides,  // how the poll split, for the dispute that a reversal raises
 }
 
 // A reversal keeps the bytes that it takes out too.
 pub data Reversal { at: Moment, displaced: List<u8> }
 
 // A block that's waiting for a curator.
-pub data Dispute {
-  raised_at: Moment,
-  block: Int,
-  camps: List<List<LibraryId>>,  // the libraries, grouped by the bytes that they held
-}
+pub data Dispute { raised_at: Moment, block: Int, sides: Sides }
 
 pub data ClosedDispute { dispute: Dispute, closed_at: Moment }
 
@@ -208,7 +206,7 @@ pub fn Holding.audit(edit self, poll: Poll, policy: Policy, now: Moment) -> Find
         if not @owed.has(block) { @owed[block] = now }
       }
       :divided => {
-        @disputes[block] = Dispute { raised_at: now, block, camps: camps(poll, block, own) }
+        @disputes[block] = Dispute { raised_at: now, block, sides: sides_of(poll, block, own) }
         @owed.swap_remove(block)
       }
     }
@@ -271,7 +269,7 @@ pub fn Holding.repair(
     installed: bytes,
     backers: backers_of(poll, block, digest),
     vote_count: poll.votes.size,
-    camps: camps(poll, block, own),
+    sides: sides_of(poll, block, own),
   })
 
   true
@@ -310,7 +308,7 @@ pub fn Holding.reverse_repair(edit self, index: Int, now: Moment) -> Bool {
   @reversals[index] = Reversal { at: now, displaced }
   @owed.swap_remove(repair.block)
   if not @disputes.has(repair.block) {
-    @disputes[repair.block] = Dispute { raised_at: now, block: repair.block, camps: repair.camps }
+    @disputes[repair.block] = Dispute { raised_at: now, block: repair.block, sides: repair.sides }
   }
 
   true

@@ -21,7 +21,7 @@ test "a repair replaces one block, and keeps what it replaced" {
       installed: ['b'],
       backers: libraries([1, 2, 3]),
       vote_count: 3,
-      camps: [libraries([0]), libraries([1, 2, 3])],
+      sides: [libraries([0]), libraries([1, 2, 3])],
     },
   ]
 }
@@ -58,7 +58,7 @@ test "an audit judges each block by itself" {
   findings = holding.audit(poll_of(["abc", "abC", "abC"]), usual_policy, start)
   expect findings.wanted == Map.of_pairs([(1, libraries([1, 2, 3]))])
   expect holding.disputes.values()
-    == [Dispute { raised_at: start, block: 2, camps: [libraries([0, 1]), libraries([2, 3])] }]
+    == [Dispute { raised_at: start, block: 2, sides: [libraries([0, 1]), libraries([2, 3])] }]
   expect holding.last_audit == start
 }
 
@@ -102,7 +102,7 @@ test "a reversed repair stays reversed until the curator closes its dispute" {
   expect holding.reverse_repair(0, start + 1h)
   expect holding.reversals[0] == Reversal { at: start + 1h, displaced: ['a'] }
   expect holding.disputes[0]
-    == Dispute { raised_at: start + 1h, block: 0, camps: [libraries([0]), libraries([1, 2, 3])] }
+    == Dispute { raised_at: start + 1h, block: 0, sides: [libraries([0]), libraries([1, 2, 3])] }
 
   expect not holding.reverse_repair(each(-1, 0, 1), start + 2h)
   expect not holding.offer(poll, 0, "a")
@@ -116,7 +116,7 @@ test "a reversal's dispute names the peers who sided with the poller too" {
   var holding = holding_of("x")
   expect holding.offer(poll_of(["a", "a", "a", "x", "a", "a", "a"]), 0, "a")
   expect holding.reverse_repair(0, start)
-  expect holding.disputes[0].camps == [libraries([0, 4]), libraries([1, 2, 3, 5, 6, 7])]
+  expect holding.disputes[0].sides == [libraries([0, 4]), libraries([1, 2, 3, 5, 6, 7])]
 }
 
 test "reversing the repairs, newest first, goes back through every earlier copy" (
@@ -155,7 +155,7 @@ test "however a dispute arises, it groups all who took part by the bytes that th
   copies: List<Text> = ["ab"] + voted
   everyone = List.filled_by(copies.size, number => LibraryId(number))
   for block, dispute in holding.disputes {
-    expect dispute.camps == everyone.group_by(id => copies[Int(id)][block]).values()
+    expect dispute.sides == everyone.group_by(id => copies[Int(id)][block]).values()
   }
 }
 
@@ -236,7 +236,7 @@ test "a peer's dispute takes away its backing for that block, and changes nothin
     if is_repaired {
       expect findings.wanted[block] == undisputed and holding.repairs.last()?.backers == undisputed
     } else {
-      expect not findings.wanted.has(block) and holding.disputes[block].camps.has(voters)
+      expect not findings.wanted.has(block) and holding.disputes[block].sides.has(voters)
     }
   }
 }

@@ -86,8 +86,10 @@ fn holder_count(poll: Poll, block: Int, digest: Digest) -> Size {
   poll.votes.count(vote => vote.ballot.digests.get(block) == digest)
 }
 
-// Groups the poller and the voters by the bytes that they hold, with the poller's group first.
-pub fn camps(poll: Poll, block: Int, own: Digest) -> List<List<LibraryId>> {
+// The poller and the voters, grouped by the bytes that they held, with the poller's side first.
+pub type Sides = List<List<LibraryId>>
+
+pub fn sides_of(poll: Poll, block: Int, own: Digest) -> Sides {
   var by_digest = Map<Digest, List<LibraryId>>()
   by_digest[own] = [poll.id.poller]
   for vote in poll.votes {

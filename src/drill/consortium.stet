@@ -176,6 +176,6 @@ pub fn Consortium.refuse(edit self, id: CopyId, block: Int?, line: Int, now: Mom
 fn Consortium.record_disputes(edit self, id: CopyId, known: Size, now: Moment) {
   for position in known..@holding(id).disputes.size {
     dispute = @holding(id).disputes.value_at(position)
-    @history.push(Entry { at: now, id, outcome: :disputed(dispute.block, dispute.camps) })
+    @history.push(Entry { at: now, id, outcome: :disputed(dispute.block, dispute.sides) })
   }
 }

@@ -1,13 +1,14 @@
 // What happened to the copies in a drill.
 import /src/holdings { Holding }
 import /src/names { Edition, LibraryId }
+import /src/verdicts { Sides }
 import ./plans { CopyId, Hold, Word }
 
 pub type Cause = damage | repair(backers: List<LibraryId>) | reversal
 
 pub type Outcome =
   | rewritten(block: Int, before: Word, after: Word, Cause)
-  | disputed(block: Int, sides: List<List<LibraryId>>)
+  | disputed(block: Int, Sides)
   | closed(block: Int)
   | recataloged(before: Edition, after: Edition)
   | poll_requested

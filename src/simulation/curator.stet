@@ -69,8 +69,8 @@ fn should_reverse(library: Library, item: ItemId, repair: Repair) -> Bool {
 fn correct_catalogs(edit libraries: [Library], item: ItemId, dispute: Dispute, now: Moment) {
   claim every at in 0..libraries.size { is_unharmed((old libraries)[at], libraries[at]) }
 
-  for camp in dispute.camps {
-    for id in camp {
+  for side in dispute.sides {
+    for id in side {
       edit library = libraries[Int(id)]
       edition = library.true_editions[item]
       if library.is_running(now) and library.node.holdings[item].edition != edition {

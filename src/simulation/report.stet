@@ -188,7 +188,7 @@ fn dispute_row(
   closed_at: Moment?,
 ) -> Row<[Int; 5]> {
   day = day_of(dispute.raised_at)
-  split = dispute.camps.map(camp => "{camp.size}").join("-")
+  split = dispute.sides.map(side => "{side.size}").join("-")
   status = if closed_at is some(moment) { "closed on day {day_of(moment)}" } else { "open" }
   Row {
     rank: rank_of(closed_at is none, dispute.raised_at, library, item, dispute.block),
