@@ -57,6 +57,9 @@ pub type Holding {
     @closed_disputes == old @closed_disputes
       and every block, dispute in old @disputes { @disputes.get(block) == dispute }
   }
+  // A new dispute goes after the open ones, and only closing one changes their order. A drill's
+  // history relies on that to find the disputes that a poll or a reversal has just raised.
+  claim every method except [close_dispute] { is_prefix((old @disputes).keys(), @disputes.keys()) }
 
 pub spec fn is_prefix<T: Exact + Equal>(start: [T], whole: [T]) -> Bool {
   start.size <= whole.size and whole[..start.size] == start
@@ -328,6 +331,7 @@ pub fn Holding.close_dispute(edit self, block: Int, now: Moment) -> Bool {
       old @closed_disputes
     }
 
+  // This moves the last dispute into the gap, so no position from before a closing is any good.
   dispute = @disputes.swap_remove(block) else return false
   @closed_disputes.push(ClosedDispute { dispute, closed_at: now })
   true

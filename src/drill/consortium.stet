@@ -91,9 +91,9 @@ pub fn Consortium.tick(
   edit rng: Rng,
 ) -> List<Envelope> {
   id = @polled_copy(library) else return @nodes[Int(library)].tick(now, edit rng)
-  known = @holding(id).disputes.size
+  open_before = @holding(id).disputes.size
   sent = @nodes[Int(library)].tick(now, edit rng)
-  @record_disputes(id, known, now)
+  @record_new_disputes(id, open_before, now)
   sent
 }
 
@@ -106,12 +106,15 @@ pub fn Consortium.deliver(edit self, take envelope: Envelope, now: Moment) -> En
   }
 
   Envelope { sender, recipient, message } = take envelope
-  polled = @polled_copy(recipient).map(id => (id, @holding(id).repairs.size))
+
+  // A message makes at most one repair, of the copy that's being polled, and it goes at the end.
+  next_repair = @polled_copy(recipient).map(id => (id, @holding(id).repairs.size))
   reply = @nodes[Int(recipient)].receive(sender, message, now)
-  if polled is some((id, known)) and holding_at(@nodes, id).repairs.get(known) is some(repair) {
+  if next_repair is some((id, index))
+      and holding_at(@nodes, id).repairs.get(index) is some(repair) {
     outcome =
       Outcome.rewritten(repair.block, repair.replaced, repair.installed, :repair(repair.backers))
-    @unreversed.get_or_insert((id, repair.block), []).push(known)
+    @unreversed.get_or_insert((id, repair.block), []).push(index)
     @history.push(Entry { at: now, id, outcome })
   }
 
@@ -151,12 +154,12 @@ pub fn Consortium.reverse(edit self, id: CopyId, block: Int, now: Moment) -> Boo
 fn Consortium.reverse_repair(edit self, id: CopyId, index: Int, now: Moment) -> Bool {
   block = @holding(id).repairs[index].block
   before = @holding(id).blocks[block]
-  known = @holding(id).disputes.size
+  open_before = @holding(id).disputes.size
   if not @nodes[Int(id.library)].apply_ruling(id.item, :reverse_repair(index), now) { return false }
 
   outcome = Outcome.rewritten(block, before, holding_at(@nodes, id).blocks[block], :reversal)
   @history.push(Entry { at: now, id, outcome })
-  @record_disputes(id, known, now)
+  @record_new_disputes(id, open_before, now)
   true
 }
 
@@ -172,9 +175,11 @@ pub fn Consortium.refuse(edit self, id: CopyId, block: Int?, line: Int, now: Mom
   @history.push(Entry { at: now, id, outcome: :refused(block, line) })
 }
 
-// A copy's new disputes follow the `known` ones, and a poll raises them from the lowest block up.
-fn Consortium.record_disputes(edit self, id: CopyId, known: Size, now: Moment) {
-  for position in known..@holding(id).disputes.size {
+// Records the disputes that were raised since the copy had `open_before` open ones. They come after
+// those in its map, as Holding claims, so long as none was closed meanwhile. Neither a tick nor a
+// reversal closes any. A poll raises them from the lowest block up, which is the history's order.
+fn Consortium.record_new_disputes(edit self, id: CopyId, open_before: Size, now: Moment) {
+  for position in open_before..@holding(id).disputes.size {
     dispute = @holding(id).disputes.value_at(position)
     @history.push(Entry { at: now, id, outcome: :disputed(dispute.block, dispute.sides) })
   }

@@ -84,6 +84,14 @@ test "rulings are refused until the hour that an outage ends" {
   expect run_smudged(lines).oaks_history() == expected
 }
 
+test "a dispute that's raised again is the only one listed, wherever it was among the open ones" {
+  block = each(0..3)
+  divided = "hold oak a 1 x x x\nhold elm a 1 x x x\nhold ash a 1 y y y\nhold yew a 1 y y y"
+  consortium = run(parse("{divided}\nat 0 9 close oak a {block}"), Settings { days: 2 })
+  expect consortium.oaks_history().map(((hour, outcome)) => (hour, outcome.block() else -1))
+    == [(2, 0), (2, 1), (2, 2), (9, block), (26, block)]
+}
+
 test "a recatalog as the same edition ends the poll, and keeps the audit and what's owed" {
   consortium = run_smudged("at 0 3 recatalog oak gazette 1")
   expect consortium.oaks_history() == [(3, Outcome.recataloged(Edition(1), Edition(1)))]
