@@ -12,14 +12,21 @@ pub data CopyId { library: LibraryId, item: ItemId }
 
 pub data Hold { edition: Edition, words: List<Word> }
 
+// A curator's ruling or an operator's request, about one copy. Only these events can be refused.
+pub type Instruction = close(block: Int) | recatalog(Edition) | reverse(block: Int) | poll
+
+pub fn Instruction.block(self) -> Int? {
+  match self {
+    :close(block) | :reverse(block) => block
+    :recatalog(_) | :poll => none
+  }
+}
+
 pub type Action =
   | damage(CopyId, block: Int, Word)
   | crash(LibraryId, outage: Duration)
   | link(sender: LibraryId, recipient: LibraryId, delays: List<Duration>)
-  | close(CopyId, block: Int)
-  | recatalog(CopyId, Edition)
-  | reverse(CopyId, block: Int)
-  | poll(CopyId)
+  | instruct(CopyId, Instruction)
 
 pub data Event { line: Int, at: Moment, action: Action }
 
@@ -137,15 +144,15 @@ fn Plan.parse_action(self, fields: [Str]) -> Action {
     }
     ["close", library, item, block] => {
       id = @find_copy(library, item)
-      :close(id, @find_block(id, block))
+      :instruct(id, :close(@find_block(id, block)))
     }
     ["recatalog", library, item, edition] =>
-      :recatalog(@find_copy(library, item), parse_edition(edition))
+      :instruct(@find_copy(library, item), :recatalog(parse_edition(edition)))
     ["reverse", library, item, block] => {
       id = @find_copy(library, item)
-      :reverse(id, @find_block(id, block))
+      :instruct(id, :reverse(@find_block(id, block)))
     }
-    ["poll", library, item] => :poll(@find_copy(library, item))
+    ["poll", library, item] => :instruct(@find_copy(library, item), :poll)
     else => fail Problem.malformed(event_form(fields[0]))
   }
 }

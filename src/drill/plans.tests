@@ -18,10 +18,10 @@ test "each kind of event is read, with its line and its time" {
     ("crash elm 1000000", :crash(elm, 1h * 1_000_000)),
     ("link elm oak 3 1 3", :link(elm, oak, [3h, 1h, 3h])),
     ("link oak elm", :link(oak, elm, [])),
-    ("close elm atlas 0", :close(atlas, 0)),
-    ("recatalog elm atlas 1000000", :recatalog(atlas, Edition(1_000_000))),
-    ("reverse oak gazette 01", :reverse(gazette, 1)),
-    ("poll elm atlas", :poll(atlas)),
+    ("close elm atlas 0", :instruct(atlas, :close(0))),
+    ("recatalog elm atlas 1000000", :instruct(atlas, :recatalog(Edition(1_000_000)))),
+    ("reverse oak gazette 01", :instruct(gazette, :reverse(1))),
+    ("poll elm atlas", :instruct(atlas, :poll)),
   ]
   for (text, action) in cases {
     expect parse("{holds}at 1000000 23 {text}").events

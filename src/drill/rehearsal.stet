@@ -10,7 +10,7 @@ import /src/verdicts { Majority, Policy, Quorum }
 import ./consortium { Consortium, differs_only_in_history, is_accounted_for }
 import ./history { Entry }
 import ./links { Links }
-import ./plans { Action, CopyId, Event, Plan }
+import ./plans { Action, CopyId, Event, Instruction, Plan }
 
 const usual = Scenario {}
 
@@ -33,9 +33,9 @@ type Rehearsal {
 
 spec fn calls_for(action: Action, id: CopyId, ruling: Ruling) -> Bool {
   match ruling {
-    :close_dispute(block) => action == :close(id, block)
-    :recatalog(edition) => action == :recatalog(id, edition)
-    :reverse_repair(_) => action is :reverse(named, _) and named == id
+    :close_dispute(block) => action == :instruct(id, :close(block))
+    :recatalog(edition) => action == :instruct(id, :recatalog(edition))
+    :reverse_repair(_) => action is :instruct(named, :reverse(_)) and named == id
   }
 }
 
@@ -70,7 +70,9 @@ pub fn run(plan: Plan, settings: Settings) -> Consortium {
   }
 
   claim before Node.request_poll(node, item, _, _) {
-    any event in plan.events { event.action == :poll(CopyId { library: node.id, item }) }
+    any event in plan.events {
+      event.action == :instruct(CopyId { library: node.id, item }, :poll)
+    }
   }
 
   config = Config {
@@ -108,33 +110,30 @@ fn Rehearsal.carry_out(edit self, event: Event) {
       @down_until[Int(library)] = max(@down_until[Int(library)], @now + outage)
     }
     :link(sender, recipient, delays) => @links.set_delays(sender, recipient, delays)
-    :close(id, block) => {
-      is_done = @is_running(id.library) and @consortium.close(id, block, @now)
-      if not is_done { @consortium.refuse(id, block, event.line, @now) }
-    }
-    :recatalog(id, edition) => {
-      is_done = @is_running(id.library) and @consortium.recatalog(id, edition, @now)
-      if not is_done { @consortium.refuse(id, none, event.line, @now) }
-    }
-    :reverse(id, block) => {
-      is_done = @is_running(id.library) and @consortium.reverse(id, block, @now)
-      if not is_done { @consortium.refuse(id, block, event.line, @now) }
-    }
-    :poll(id) => @request_poll(id, event.line)
+    :instruct(id, instruction) => @instruct(id, instruction, event.line)
   }
 }
 
-fn Rehearsal.request_poll(edit self, id: CopyId, line: Int) {
+// An instruction is refused if its library is down, or if the node won't carry it out.
+fn Rehearsal.instruct(edit self, id: CopyId, instruction: Instruction, line: Int) {
   // A request is listed once. If it's refused, as it is in an outage, nothing else changes.
   spec earlier = (old @consortium).history
-  claim (@is_running(id.library)
-      and @consortium.history == earlier + [Entry { at: @now, id, outcome: :poll_requested }])
-    or (@consortium.history == earlier + [Entry { at: @now, id, outcome: :refused(none, line) }]
-      and differs_only_in_history(old @consortium, @consortium)
-      and identical(self, Rehearsal { ..old self, consortium: @consortium }))
+  claim if instruction is :poll {
+    (@is_running(id.library)
+        and @consortium.history == earlier + [Entry { at: @now, id, outcome: :poll_requested }])
+      or (@consortium.history == earlier + [Entry { at: @now, id, outcome: :refused(none, line) }]
+        and differs_only_in_history(old @consortium, @consortium)
+        and identical(self, Rehearsal { ..old self, consortium: @consortium }))
+  }
 
-  is_done = @is_running(id.library) and @consortium.request_poll(id, @now, edit @rng)
-  if not is_done { @consortium.refuse(id, none, line, @now) }
+  is_done = @is_running(id.library) and match instruction {
+    :close(block) => @consortium.close(id, block, @now)
+    :recatalog(edition) => @consortium.recatalog(id, edition, @now)
+    :reverse(block) => @consortium.reverse(id, block, @now)
+    :poll => @consortium.request_poll(id, @now, edit @rng)
+  }
+
+  if not is_done { @consortium.refuse(id, instruction.block(), line, @now) }
 }
 
 // Stops at the start of that hour, before its messages arrive.
