@@ -5,7 +5,7 @@ import /src/messages { Envelope }
 import /src/names { Edition, LibraryId }
 import /src/nodes { Config, Node }
 import /src/rosters { Roster }
-import /src/simulation/world { start }
+import /src/runs/clock { start }
 import ./history { Entry, Outcome, accounts_for }
 import ./plans { CopyId, Hold, Plan, Word }
 

@@ -1,8 +1,8 @@
 // Tells what happened in a drill.
 import unicode
 import /src/names { LibraryId }
-import /src/simulation/report { day_of, last_audit_text, poll_rows }
-import /src/simulation/world { start }
+import /src/runs/clock { day_of, hour_of, start }
+import /src/simulation/report { last_audit_text, poll_rows }
 import ./consortium { Consortium }
 import ./history { Entry, Outcome }
 import ./plans { Plan }
@@ -39,7 +39,7 @@ fn history_list(plan: Plan, history: [Entry]) -> Text {
   for entry in history {
     rows.push([
       "{day_of(entry.at)}",
-      "{(entry.at - start) / 1h % 24}",
+      "{hour_of(entry.at)}",
       plan.library_name(entry.id.library),
       plan.item_name(entry.id.item),
       if entry.outcome.block() is some(block) { "{block}" } else { "-" },

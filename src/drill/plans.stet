@@ -1,6 +1,6 @@
 // A drill as its author wrote it: who holds what, and what's to happen when.
 import /src/names { Edition, ItemId, LibraryId }
-import /src/simulation/world { start }
+import /src/runs/clock { start_of_day }
 
 const max_number = 1_000_000
 const separators = ascii_set(" \t")
@@ -102,7 +102,7 @@ fn Plan.add_line(edit self, line: Int, fields: [Str]) {
     ["hold", library, item, edition, ..] => @add_hold(library, item, edition, fields[4..])
     ["hold", ..] => fail Problem.malformed("hold LIBRARY ITEM EDITION WORD...")
     ["at", day, hour, _, ..] => {
-      at = start + 24h * parse_number("DAY", day, 0) + 1h * parse_number("HOUR", hour, 0, 23)
+      at = start_of_day(parse_number("DAY", day, 0)) + 1h * parse_number("HOUR", hour, 0, 23)
       @events.push(Event { line, at, action: @parse_action(fields[3..]) })
     }
     ["at", ..] => fail Problem.malformed("at DAY HOUR EVENT")

@@ -1,3 +1,5 @@
+import /src/runs/clock { start }
+
 const holds = "hold oak gazette 1 cover news\nhold elm atlas 2 north\n"
 const oak = LibraryId(0)
 const elm = LibraryId(1)

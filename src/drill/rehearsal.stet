@@ -4,8 +4,8 @@ import random { Rng }
 import /src/messages { Envelope }
 import /src/names { LibraryId }
 import /src/nodes { Config, Node, Ruling }
-import /src/simulation/scenario { Days, Scenario }
-import /src/simulation/world { start }
+import /src/runs/clock { Days, start, start_of_day }
+import /src/simulation/scenario { Scenario }
 import /src/verdicts { Majority, Policy, Quorum }
 import ./consortium { Consortium, differs_only_in_history, is_accounted_for }
 import ./history { Entry }
@@ -81,7 +81,7 @@ pub fn run(plan: Plan, settings: Settings) -> Consortium {
     poll_interval: 24h * settings.poll_days,
   }
 
-  ends_at = start + 24h * settings.days
+  ends_at = start_of_day(settings.days)
   var rehearsal = Rehearsal {
     consortium: Consortium(plan, config),
     links: Links(ends_at),

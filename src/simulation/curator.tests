@@ -2,6 +2,7 @@ import random
 import /src/holdings { Holding }
 import /src/messages { BlockRequest }
 import /src/names { LibraryId }
+import /src/runs/clock { start_of_day }
 import ./library { found_libraries }
 import ./publisher { first_edition, published_block, second_edition }
 import ./scenario { Scenario }
@@ -9,12 +10,14 @@ import ./scenario { Scenario }
 const item = ItemId(0)
 const published = published_block(item, first_edition, 0)
 
-fn day(number: Int) -> Moment { Moment.epoch() + 24h * number }
-
 // Four libraries, which each hold the first edition of one item of one block.
 fn four_libraries() -> List<Library> {
   var rng = random.new(1)
-  found_libraries(Scenario { libraries: 4, items: 1, blocks: 1, revised: 0.0 }, day(0), edit rng)
+  found_libraries(
+    Scenario { libraries: 4, items: 1, blocks: 1, revised: 0.0 },
+    start_of_day(0),
+    edit rng,
+  )
 }
 
 fn Library.holding(self) -> read Holding { @node.holdings[item] }
@@ -37,27 +40,27 @@ test "a curator reverses a repair that put in the wrong bytes, and leaves a righ
   libraries[0].flip_bits(item, 0, 0, 1)
   decayed = libraries[0].holding().blocks[0]
   is_right = each(true, false)
-  libraries[0].repair_with(if is_right { published[..] } else { "wrong".bytes }, day(1))
+  libraries[0].repair_with(if is_right { published[..] } else { "wrong".bytes }, start_of_day(1))
 
-  visit_all(edit libraries, day(2))
+  visit_all(edit libraries, start_of_day(2))
   expect libraries[0].holding().blocks[0] == if is_right { published } else { decayed }
   expect libraries[0].holding().disputes.is_empty()
 }
 
 test "a block that was wrongly repaired twice gets its oldest bytes back" {
   var libraries = four_libraries()
-  libraries[0].repair_with("wrong", day(1))
-  libraries[0].repair_with("worse", day(2))
-  visit_all(edit libraries, day(3))
+  libraries[0].repair_with("wrong", start_of_day(1))
+  libraries[0].repair_with("worse", start_of_day(2))
+  visit_all(edit libraries, start_of_day(3))
   expect libraries[0].holding().blocks[0] == published
 }
 
 test "a wrong repair isn't reversed over a later one that put the block right" {
   var libraries = four_libraries()
   libraries[0].flip_bits(item, 0, 0, 1)
-  libraries[0].repair_with("wrong", day(1))
-  libraries[0].repair_with(published, day(2))
-  visit_all(edit libraries, day(3))
+  libraries[0].repair_with("wrong", start_of_day(1))
+  libraries[0].repair_with(published, start_of_day(2))
+  visit_all(edit libraries, start_of_day(3))
   expect libraries[0].holding().blocks[0] == published
 }
 
@@ -68,7 +71,7 @@ test "a visit never damages a block, and undoes the damage that repairs did" (
 ) {
   var libraries = four_libraries(), was_spoiled_by_repair = false
   for index, event in history + [Event.visit] {
-    now = day(index + 1)
+    now = start_of_day(index + 1)
     held = libraries[0].holding().blocks[0]
     match event {
       :decay => libraries[0].flip_bits(item, 0, index % held.size, 1)
@@ -89,30 +92,30 @@ test "a visit never damages a block, and undoes the damage that repairs did" (
 
 test "a repair in the same hour as a visit is reviewed at the next" {
   var libraries = four_libraries()
-  visit_all(edit libraries, day(1))
-  libraries[0].repair_with("wrong", day(1))
-  visit_all(edit libraries, day(2))
+  visit_all(edit libraries, start_of_day(1))
+  libraries[0].repair_with("wrong", start_of_day(1))
+  visit_all(edit libraries, start_of_day(2))
   expect libraries[0].holding().blocks[0] == published
 }
 
 test "the repairs of a library that's down are reviewed once it's back" {
   var libraries = four_libraries()
-  libraries[0].repair_with("wrong", day(1))
-  libraries[0].down_until = day(3)
-  visit_all(edit libraries, day(2))
+  libraries[0].repair_with("wrong", start_of_day(1))
+  libraries[0].down_until = start_of_day(3)
+  visit_all(edit libraries, start_of_day(2))
   expect libraries[0].holding().reversals.is_empty()
 
-  visit_all(edit libraries, day(3))
+  visit_all(edit libraries, start_of_day(3))
   expect libraries[0].holding().blocks[0] == published
 }
 
 test "a dispute corrects the catalogs of the running libraries in it" {
   var libraries = four_libraries()
   for position in 1..=2 { libraries[position].true_editions[item] = second_edition }
-  libraries[2].down_until = day(3)
-  libraries[0].repair_with("wrong", day(1))
+  libraries[2].down_until = start_of_day(3)
+  libraries[0].repair_with("wrong", start_of_day(1))
 
-  visit_all(edit libraries, day(2))
+  visit_all(edit libraries, start_of_day(2))
   expect libraries.map(library => library.holding().edition)
     == [first_edition, second_edition, first_edition, first_edition]
 }

@@ -4,7 +4,8 @@ import /src/holdings { Dispute, Holding }
 import /src/names { ItemId, LibraryId }
 import /src/nodes { Node }
 import /src/polls { Reception }
-import ./world { World, start, whole_days }
+import /src/runs/clock { day_of, start, whole_days }
+import ./world { World }
 
 // Each list is cut to `max_rows`.
 pub fn report(world: World, max_rows: Size) -> Text {
@@ -92,9 +93,6 @@ fn format_list<Rank: Ordered + Plain>(
   "{title} ({shown.size.with_commas()} of {rows.size.with_commas()})\n"
     + unicode.format_table([headings] + shown, [])
 }
-
-// The first day is day 0.
-pub fn day_of(moment: Moment) -> Int { whole_days(moment - start) }
 
 // Ranks a repair or a dispute by its group, then newest first, and then by where it happened.
 fn rank_of(

@@ -1,13 +1,11 @@
 // Everything that decides how a simulation goes. The same scenario always gives the same run.
 import cli
+import /src/runs/clock { Days }
 import /src/verdicts { Majority, Quorum }
 import ./network { Probability }
 
 // No list can be longer than this.
 pub type Count = Int where 1 <= it <= (1 << 56), "must be from 1 to 2^56"
-
-// A run and one more interval have to fit in the clock's range, which is about 18,000 years.
-pub type Days = Int where 1 <= it <= 3_000_000, "must be from 1 to 3,000,000"
 
 pub data Scenario {
   seed: Int = 1,                    // chooses the run

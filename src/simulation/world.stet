@@ -4,12 +4,12 @@ import /src/holdings { Holding }
 import /src/messages { Envelope }
 import /src/names { ItemId }
 import /src/nodes { Node }
+import /src/runs/clock { day_of, start }
 import ./curator
 import ./library { Library, are_set_up_for, found_libraries }
 import ./network { Faults, Network }
 import ./scenario { Scenario }
 
-pub const start = Moment.epoch()
 const max_outage_hours = 72
 
 pub type World {
@@ -23,8 +23,6 @@ pub type World {
 }
   claim are_set_up_for(@libraries, @scenario)
   claim every method { identical(@scenario, old @scenario) }
-
-pub fn whole_days(duration: Duration) -> Int { duration / 24h }
 
 pub fn run(scenario: Scenario) -> World {
   claim identical(result.scenario, scenario)
@@ -58,7 +56,7 @@ fn World.new(scenario: Scenario) -> World {
 fn World.run_day(edit self) {
   claim @now == old @now + 24h
 
-  day = whole_days(@now - start)
+  day = day_of(@now)
   if day > 0 and day % @scenario.curator_days == 0 { curator.visit_all(edit @libraries, @now) }
 
   @decay_disks()
