@@ -2,7 +2,7 @@
 import unicode
 import /src/names { LibraryId }
 import /src/runs/clock { day_of, hour_of, start }
-import /src/simulation/report { last_audit_text, poll_rows }
+import /src/runs/wording { last_audit_text, poll_rows }
 import ./consortium { Consortium }
 import ./history { Entry, Outcome }
 import ./plans { Plan }

@@ -5,20 +5,18 @@ import /src/messages { Envelope }
 import /src/names { LibraryId }
 import /src/nodes { Config, Node, Ruling }
 import /src/runs/clock { Days, start, start_of_day }
-import /src/simulation/scenario { Scenario }
+import /src/runs/defaults
 import /src/verdicts { Majority, Policy, Quorum }
 import ./consortium { Consortium, differs_only_in_history, is_accounted_for }
 import ./history { Entry }
 import ./links { Links }
 import ./plans { Action, CopyId, Event, Instruction, Plan }
 
-const usual = Scenario {}
-
 pub data Settings {
-  days: Days = usual.days,              // how long to run the drill
-  poll_days: Days = usual.poll_days,    // days between a library's polls
-  quorum: Quorum = usual.quorum,        // peers needed for an audit, and to back a repair
-  majority: Majority = usual.majority,  // percentage of copies compared that's a strong majority
+  days: Days = defaults.days,              // how long to run the drill
+  poll_days: Days = defaults.poll_days,    // days between a library's polls
+  quorum: Quorum = defaults.quorum,        // peers needed for an audit, and to back a repair
+  majority: Majority = defaults.majority,  // percentage of copies compared that's a strong majority
 }
 
 pub Settings is cli.Cli

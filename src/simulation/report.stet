@@ -2,9 +2,8 @@
 import unicode
 import /src/holdings { Dispute, Holding }
 import /src/names { ItemId, LibraryId }
-import /src/nodes { Node }
-import /src/polls { Reception }
 import /src/runs/clock { day_of, start, whole_days }
+import /src/runs/wording { last_audit_text, poll_rows, summary_row }
 import ./world { World }
 
 // Each list is cut to `max_rows`.
@@ -21,28 +20,6 @@ pub fn report(world: World, max_rows: Size) -> Text {
     dispute_list(world, max_rows),
     neglect_list(world, max_rows),
   ].join("\n")
-}
-
-table describe(reception: Reception) -> Str {
-  :counted       => "counted"
-  :other_edition => "for other editions"
-  :repeated      => "repeated"
-  :stale         => "too late"
-  :uninvited     => "uninvited"
-}
-
-// The summary's rows for votes and for polls.
-pub fn poll_rows<T>(libraries: [T], node_of: fn(T) -> read Node) -> (List<Text>, List<Text>) {
-  polls = libraries.sum(library => node_of(library).poll_count)
-  audits = libraries.sum(library => node_of(library).audit_count)
-  votes = Reception.all.map(reception => {
-    (
-      libraries.sum(library => node_of(library).vote_counts.get(reception) else 0),
-      describe(reception),
-    )
-  })
-
-  (summary_row("Votes", votes), summary_row("Polls", [(polls, "started"), (audits, "conclusive")]))
 }
 
 fn summary(world: World) -> Text {
@@ -71,10 +48,6 @@ fn summary(world: World) -> Text {
     summary_row("Disputes", [(open + closed, "raised"), (open, "still open")]),
   ]
   unicode.format_table(rows, [])
-}
-
-fn summary_row(title: Str, counts: [(Int, Str)]) -> List<Text> {
-  [title, counts.map(((count, label)) => "{count.with_commas()} {label}").join(", ")]
 }
 
 // A line of a list. Those with the lowest ranks are shown.
@@ -192,10 +165,6 @@ fn dispute_row(
     rank: rank_of(closed_at is none, dispute.raised_at, library, item, dispute.block),
     cells: ["{day}", "{library}", "{item}", "{dispute.block}", split, status],
   }
-}
-
-pub fn last_audit_text(holding: Holding) -> Text {
-  if holding.last_audit is some(moment) { "day {day_of(moment)}" } else { "never" }
 }
 
 fn unaudited_since(holding: Holding) -> Moment { holding.last_audit else start }

@@ -1,3 +1,4 @@
+import /src/polls { Reception }
 import ./scenario { Scenario }
 import ./world { run }
 

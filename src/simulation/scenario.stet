@@ -1,6 +1,7 @@
 // Everything that decides how a simulation goes. The same scenario always gives the same run.
 import cli
 import /src/runs/clock { Days }
+import /src/runs/defaults
 import /src/verdicts { Majority, Quorum }
 import ./network { Probability }
 
@@ -8,15 +9,18 @@ import ./network { Probability }
 pub type Count = Int where 1 <= it <= (1 << 56), "must be from 1 to 2^56"
 
 pub data Scenario {
-  seed: Int = 1,                    // chooses the run
-  days: Days = 365,                 // how long to simulate
-  libraries: Count = 12,            // how many libraries there are
-  items: Count = 20,                // how many items they all collect
-  blocks: Count = 8,                // how many blocks an item has
-  poll_days: Days = 1,              // days between a library's polls
-  sample: Count = 8,                // how many peers a poll invites at first
-  quorum: Quorum = 3,               // peers needed for an audit, and to back a repair
-  majority: Majority = 75,          // percentage of the copies compared that's a strong majority
+  seed: Int = 1,                         // chooses the run
+  days: Days = defaults.days,            // how long to simulate
+  libraries: Count = 12,                 // how many libraries there are
+  items: Count = 20,                     // how many items they all collect
+  blocks: Count = 8,                     // how many blocks an item has
+  poll_days: Days = defaults.poll_days,  // days between a library's polls
+  sample: Count = 8,                     // how many peers a poll invites at first
+  quorum: Quorum = defaults.quorum,      // peers needed for an audit, and to back a repair
+
+  // percentage of the copies compared that's a strong majority
+  majority: Majority = defaults.majority,
+
   curator_days: Days = 30,          // days between the curators' visits
   revised: Probability = 0.25,      // chance that an item has a second edition
   miscataloged: Probability = 0.2,  // chance that a copy of it is cataloged as the first
