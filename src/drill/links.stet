@@ -1,22 +1,22 @@
 // A network that does just what a drill says, in each direction between each two libraries.
 import /src/messages { Envelope }
 import /src/names { LibraryId }
+import /src/runs/transit { InFlight, Transit }
 
 const first_delays: List<Duration> = [1h]
 
-type InFlight { due: Moment, serial: Size, envelope: Envelope }
-
-fn InFlight.rank(self) -> (Moment, LibraryId, LibraryId, Int) {
-  (@due, @envelope.recipient, @envelope.sender, @serial)
+// A message's stamp is how many were sent before it.
+fn rank(message: InFlight<Size>) -> (Moment, LibraryId, LibraryId, Int) {
+  (message.due, message.envelope.recipient, message.envelope.sender, message.stamp)
 }
 
-fn arrives_before(a: InFlight, b: InFlight) -> Bool { a.rank() < b.rank() }
+fn arrives_before(a: InFlight<Size>, b: InFlight<Size>) -> Bool { rank(a) < rank(b) }
 
 pub type Links {
   ends_at: Moment,
   delays: Map<(LibraryId, LibraryId), List<Duration>> = Map(),  // by sender and recipient
   sent_count: Size = 0,
-  in_flight: Heap<InFlight> = Heap(),
+  transit: Transit<Size> = Transit(),
 }
 
 // Messages that wouldn't arrive before `ends_at` aren't kept, or a very slow link would hoard them.
@@ -36,16 +36,13 @@ pub fn Links.send(edit self, envelope: Envelope, now: Moment) {
   for delay in @delays.get((envelope.sender, envelope.recipient)) else first_delays {
     due = now + delay
     if due < @ends_at {
-      @in_flight.push(InFlight { due, serial: @sent_count, envelope }, arrives_before)
+      @transit.add(InFlight { due, stamp: @sent_count, envelope }, arrives_before)
     }
   }
 
   @sent_count += 1
 }
 
-// Takes the next message that has arrived by now.
 pub fn Links.next_arrival(edit self, now: Moment) -> Envelope? {
-  if (try @in_flight.peek()).due > now { return none }
-  arrived = try @in_flight.pop(arrives_before)
-  take arrived.envelope
+  @transit.next_arrival(now, arrives_before)
 }

@@ -1,6 +1,7 @@
 // A network that loses, repeats, delays and reorders messages.
 import random { Rng }
 import /src/messages { Envelope }
+import /src/runs/transit { InFlight, Transit }
 
 pub type Probability = F64 where 0.0 <= it <= 1.0, "must be from 0 to 1"
 
@@ -8,15 +9,14 @@ pub data Faults { loss: Probability = 0.0, repeat: Probability = 0.0, delay: Pro
 
 pub data Traffic { sent: Size = 0, lost: Size = 0, repeated: Size = 0, delayed: Size = 0 }
 
-type InFlight { due: Moment, envelope: Envelope }
-
-fn arrives_before(a: InFlight, b: InFlight) -> Bool { a.due < b.due }
+// Messages that are due in the same hour arrive in no particular order, so they need no stamp.
+fn arrives_before(a: InFlight<()>, b: InFlight<()>) -> Bool { a.due < b.due }
 
 pub type Network {
   pub readonly traffic: Traffic = Traffic {},
   faults: Faults,
   rng: Rng,
-  in_flight: Heap<InFlight> = Heap(),
+  transit: Transit<()> = Transit(),
 }
 
 pub fn Network.new(faults: Faults, take rng: Rng) -> Network { Network { faults, rng } }
@@ -42,12 +42,9 @@ fn Network.carry(edit self, take envelope: Envelope, now: Moment) {
   if is_delayed { @traffic.delayed += 1 }
 
   hours = if is_delayed { @rng.between(24, 30 * 24) } else { @rng.between(1, 2) }
-  @in_flight.push(InFlight { due: now + 1h * hours, envelope }, arrives_before)
+  @transit.add(InFlight { due: now + 1h * hours, stamp: (), envelope }, arrives_before)
 }
 
-// Takes the next message that has arrived by now.
 pub fn Network.next_arrival(edit self, now: Moment) -> Envelope? {
-  if (try @in_flight.peek()).due > now { return none }
-  arrived = try @in_flight.pop(arrives_before)
-  take arrived.envelope
+  @transit.next_arrival(now, arrives_before)
 }
