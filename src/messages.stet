@@ -2,12 +2,13 @@
 import ./names { ItemId, LibraryId, PollId }
 import ./polls { Ballot }
 
-pub data BlockRequest { poll: PollId, item: ItemId, block: Int }
+// Asks a backer for a block's bytes. Only an operator's call for a poll is named a request.
+pub data BlockQuery { poll: PollId, item: ItemId, block: Int }
 
 pub type Message =
   | invitation(PollId, ItemId)
   | vote(Ballot)
-  | block_request(BlockRequest)
-  | block_reply(BlockRequest, List<u8>)
+  | block_query(BlockQuery)
+  | block_reply(BlockQuery, List<u8>)
 
 pub data Envelope { sender: LibraryId, recipient: LibraryId, message: Message }

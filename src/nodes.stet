@@ -6,7 +6,7 @@ import ./holdings {
   Holding, Repair, describes, is_acted_on, is_audit_of, is_prefix, is_reversed, is_reversible,
   needs_repair,
 }
-import ./messages { BlockRequest, Envelope, Message }
+import ./messages { BlockQuery, Envelope, Message }
 import ./names { Edition, ItemId, LibraryId, PollId, digest_of }
 import ./polls { Poll, Reception, Vote, is_recorded }
 import ./rosters { Roster }
@@ -15,6 +15,7 @@ import ./verdicts { Policy, is_agreed }
 const voting_time = 12h
 const fetching_time = 12h
 const resend_interval = 4h
+const attempts_to_ask_every_backer = 2
 
 pub data Config {
   policy: Policy,
@@ -102,11 +103,11 @@ pub type Node {
       old @round is some(before) and after.attempt == before.attempt
     }
   }
-  // Only a crash or a ruling ends a fetch that's missing a block before its second attempt.
+  // Only a crash or a ruling ends a fetch that's missing a block before every backer is asked.
   claim every pub method except [crash, apply_ruling] {
     if old @round is some(before) and before.phase is :fetching(wanted) {
       wanted.is_empty()
-        or before.attempt >= 2
+        or has_asked_every_backer(before)
         or (@round is some(after) and after.poll == before.poll and after.phase is :fetching(_))
     }
   }
@@ -131,7 +132,7 @@ pub type Node {
     every item, before in old @holdings {
       @holdings.get(item) is some(after) and every block in 0..before.blocks.size {
         after.owed.get(block)
-          == if is_repaired(before, after, block) { none } else { before.owed.get(block) }
+          == if is_newly_repaired(before, after, block) { none } else { before.owed.get(block) }
       }
     }
   }
@@ -183,13 +184,15 @@ spec fn changes_are_agreed(before: Holding, after: Holding, round: Round?, polic
   }
 }
 
-spec fn is_repaired(before: Holding, after: Holding, block: Int) -> Bool {
+// A repair has been added, and it changed this block. That says nothing about the other blocks.
+spec fn is_newly_repaired(before: Holding, after: Holding, block: Int) -> Bool {
   after.repairs.get(before.repairs.size) is some(repair)
     and repair.block == block
     and after.blocks.get(block) != before.blocks.get(block)
 }
 
-spec fn is_record_of(repair: Repair, before: Holding, after: Holding) -> Bool {
+// The repair has the old and the new bytes of its block, and no other block differs.
+spec fn records_whole_change(repair: Repair, before: Holding, after: Holding) -> Bool {
   before.blocks.get(repair.block) == repair.replaced
     and after.blocks.size == before.blocks.size
     and every block in 0..before.blocks.size {
@@ -204,22 +207,26 @@ spec fn is_voting_over(round: Round, now: Moment) -> Bool {
     and (now >= round.ends_at or every peer in round.poll.invited { round.poll.answered.has(peer) })
 }
 
-spec fn is_request_of(poll: Poll, message: Message) -> Bool {
+spec fn asks_about(message: Message, poll: Poll) -> Bool {
   match message {
     :invitation(id, item) => id == poll.id and item == poll.item
-    :block_request(request) => request.poll == poll.id and request.item == poll.item
+    :block_query(query) => query.poll == poll.id and query.item == poll.item
     :vote(_) | :block_reply(_, _) => false
   }
 }
 
-spec fn asks(sent: [Envelope], poll: Poll, block: Int, recipient: LibraryId) -> Bool {
-  request = BlockRequest { poll: poll.id, item: poll.item, block }
-  sent.has(Envelope { sender: poll.id.poller, recipient, message: :block_request(request) })
+spec fn asks_for_block(sent: [Envelope], poll: Poll, block: Int, recipient: LibraryId) -> Bool {
+  query = BlockQuery { poll: poll.id, item: poll.item, block }
+  sent.has(Envelope { sender: poll.id.poller, recipient, message: :block_query(query) })
 }
+
+// A fetch's first attempt goes to one backer of each block, and its second to all of them. That
+// those queries really go out is a claim of `tick`.
+spec fn has_asked_every_backer(round: Round) -> Bool { round.attempt >= 2 }
 
 spec fn asks_every_backer(sent: [Envelope], poll: Poll, block: Int) -> Bool {
   every vote in poll.votes {
-    if backs_majority(vote, poll, block) { asks(sent, poll, block, vote.voter) }
+    if backs_majority(vote, poll, block) { asks_for_block(sent, poll, block, vote.voter) }
   }
 }
 
@@ -270,23 +277,25 @@ pub fn Node.tick(edit self, now: Moment, edit rng: Rng) -> List<Envelope> {
       }
   }
 
-  // The node asks every backer before it gives up on a block: a fetch gets a second attempt, and
-  // each attempt after the first goes to all of them.
+  // The node asks every backer before it gives up on a block. A fetch goes on until it counts as
+  // having asked them all, and from then on, any tick that moves it along does ask them all.
   claim if old @round is some(before) and before.phase is :fetching(wanted) {
     wanted.is_empty()
-      or (before.attempt >= 2 and now >= before.ends_at)
+      or (has_asked_every_backer(before) and now >= before.ends_at)
       or (@round is some(after) and after.poll == before.poll and after.phase == before.phase)
   }
 
-  claim if @round is some(after) and after.phase is :fetching(wanted) and after.attempt >= 2 {
+  claim if @round is some(after)
+      and after.phase is :fetching(wanted)
+      and has_asked_every_backer(after) {
     identical(@round, old @round)
       or every block, _ in wanted { asks_every_backer(result, after.poll, block) }
   }
 
   // Nobody but a backer is asked for a block.
   claim every envelope in result {
-    if envelope.message is :block_request(request) {
-      @round is some(round) and is_majority_backer(envelope.recipient, round.poll, request.block)
+    if envelope.message is :block_query(query) {
+      @round is some(round) and is_majority_backer(envelope.recipient, round.poll, query.block)
     }
   }
 
@@ -323,22 +332,22 @@ pub fn Node.tick(edit self, now: Moment, edit rng: Rng) -> List<Envelope> {
 
   // The node only asks in its own name, and about its open poll.
   claim every envelope in result {
-    envelope.sender == @id and @round is some(round) and is_request_of(round.poll, envelope.message)
+    envelope.sender == @id and @round is some(round) and asks_about(envelope.message, round.poll)
   }
 
   @end_phase_if_due(now)
   if @round is none and now >= @next_poll_at { @start_regular_poll(now, edit rng) }
 
-  // A round that has made a second attempt is either over or untouched.
-  prove if @round is some(open) and open.attempt >= 2 { identical(@round, old @round) }
+  // A round that has asked every backer is either over or untouched.
+  prove if @round is some(open) and has_asked_every_backer(open) { identical(@round, old @round) }
 
   edit round = @round else return []
   if now < round.send_at { return [] }
 
-  requests = round.requests()
+  outgoing = round.outgoing()
   round.attempt += 1
   round.send_at = now + resend_interval
-  requests
+  outgoing
 }
 
 // A node answers whatever it's asked about what it holds, from its own copy, and says nothing else.
@@ -351,9 +360,8 @@ spec fn is_truthful_reply(
   match message {
     :invitation(poll, item) if holdings.get(item) is some(holding) =>
       reply is some(:vote(ballot)) and ballot.poll == poll and describes(ballot, holding)
-    :block_request(request)
-      if holdings.get(request.item)?.blocks.get(request.block) is some(held) =>
-        reply is some(:block_reply(answered, bytes)) and answered == request and bytes == held
+    :block_query(query) if holdings.get(query.item)?.blocks.get(query.block) is some(held) =>
+      reply is some(:block_reply(answered, bytes)) and answered == query and bytes == held
     else => reply is none
   }
 }
@@ -374,14 +382,13 @@ pub fn Node.receive(edit self, sender: LibraryId, take message: Message, now: Mo
   // While the node is fetching, it takes the agreed bytes for any block that isn't in dispute.
   claim if old @round is some(round)
       and round.phase is :fetching(_)
-      and message is :block_reply(request, bytes)
-      and request.poll == round.poll.id
-      and (old @holdings).get(round.poll.item)?.blocks.get(request.block) is some(own)
-      and is_agreed(round.poll, @config.policy, request.block, digest_of(own), digest_of(bytes)) {
+      and message is :block_reply(query, bytes)
+      and query.poll == round.poll.id
+      and (old @holdings).get(round.poll.item)?.blocks.get(query.block) is some(own)
+      and is_agreed(round.poll, @config.policy, query.block, digest_of(own), digest_of(bytes)) {
     @holdings.get(round.poll.item) is some(holding)
-      and (holding.disputes.has(request.block)
-        or (holding.blocks.get(request.block) is some(held)
-          and digest_of(held) == digest_of(bytes)))
+      and (holding.disputes.has(query.block)
+        or (holding.blocks.get(query.block) is some(held) and digest_of(held) == digest_of(bytes)))
   }
 
   // No message makes the node stop fetching a block, unless it repairs that block.
@@ -397,7 +404,7 @@ pub fn Node.receive(edit self, sender: LibraryId, take message: Message, now: Mo
   claim every item, before in old @holdings {
     @holdings.get(item) is some(after)
       and if after.repairs.get(before.repairs.size) is some(repair) {
-        (old @round)?.poll.item == item and is_record_of(repair, before, after)
+        (old @round)?.poll.item == item and records_whole_change(repair, before, after)
       } else {
         after.blocks == before.blocks
       }
@@ -414,11 +421,11 @@ pub fn Node.receive(edit self, sender: LibraryId, take message: Message, now: Mo
       reception = @record_vote(Vote { voter: sender, ballot })
       @vote_counts.increment(reception)
     }
-    :block_request(request) => {
-      holding = try @holdings.get(request.item)
-      return :block_reply(request, try holding.blocks.get(request.block))
+    :block_query(query) => {
+      holding = try @holdings.get(query.item)
+      return :block_reply(query, try holding.blocks.get(query.block))
     }
-    :block_reply(request, bytes) => @accept_block(request, bytes, now)
+    :block_reply(query, bytes) => @accept_block(query, bytes, now)
   }
 
   none
@@ -498,7 +505,7 @@ pub fn Node.request_poll(edit self, item: ItemId, now: Moment, edit rng: Rng) ->
   claim result
     == (@holdings.has(item)
       and if old @round is some(before) and before.phase is :fetching(wanted) {
-        wanted.is_empty() or before.attempt >= 2
+        wanted.is_empty() or has_asked_every_backer(before)
       })
 
   claim if result {
@@ -590,14 +597,14 @@ fn Node.close_poll(edit self, now: Moment) {
 }
 
 // It doesn't matter who sent the bytes, since they're only taken if they match the winning digest.
-fn Node.accept_block(edit self, request: BlockRequest, take bytes: List<u8>, now: Moment) {
+fn Node.accept_block(edit self, query: BlockQuery, take bytes: List<u8>, now: Moment) {
   edit round = @round else return
-  if request.poll != round.poll.id { return }
+  if query.poll != round.poll.id { return }
 
   if edit round.phase is :fetching(wanted) {
     edit holding = @holdings[round.poll.item]
-    if holding.repair(round.poll, @config.policy, request.block, bytes, now) {
-      wanted.swap_remove(request.block)
+    if holding.repair(round.poll, @config.policy, query.block, bytes, now) {
+      wanted.swap_remove(query.block)
     }
   }
 }
@@ -611,15 +618,15 @@ fn Round.is_waiting(self) -> Bool {
 }
 
 fn Round.has_unasked_backers(self) -> Bool {
-  @phase is :fetching(_) and @is_waiting() and @attempt < 2
+  @phase is :fetching(_) and @is_waiting() and @attempt < attempts_to_ask_every_backer
 }
 
 // Asks for all that the round is waiting for. After the first attempt at a block, all of its
 // backers are asked, since any of them may be down, or may have decayed since it voted.
-fn Round.requests(self) -> List<Envelope> {
+fn Round.outgoing(self) -> List<Envelope> {
   claim if @phase is :fetching(wanted) and @attempt > 0 {
     every block, backers in wanted {
-      every backer in backers { asks(result, @poll, block, backer) }
+      every backer in backers { asks_for_block(result, @poll, block, backer) }
     }
   }
 
@@ -632,8 +639,8 @@ fn Round.requests(self) -> List<Envelope> {
     :fetching(wanted) => wanted.keys().sorted().flat_map(block => {
       backers = wanted[block]
       asked = if @attempt == 0 { backers[..1] } else { backers[..] }
-      request = BlockRequest { poll: @poll.id, item: @poll.item, block }
-      asked.map(recipient => Envelope { sender, recipient, message: :block_request(request) })
+      query = BlockQuery { poll: @poll.id, item: @poll.item, block }
+      asked.map(recipient => Envelope { sender, recipient, message: :block_query(query) })
     })
   }
 }

@@ -10,8 +10,8 @@ type Hours = Int where 1 <= it <= 30
 
 fn poll_number(number: Int) -> PollId { PollId { poller, number } }
 
-fn request_for(block: Int, poll: Int = 1) -> BlockRequest {
-  BlockRequest { poll: poll_number(poll), item: journal, block }
+fn query_for(block: Int, poll: Int = 1) -> BlockQuery {
+  BlockQuery { poll: poll_number(poll), item: journal, block }
 }
 
 // Nodes to start from
@@ -52,8 +52,8 @@ fn Node.hear_votes(edit self, voters: [Int], letters: Str, poll: Int = 1) {
   }
 }
 
-fn Node.hear_block(edit self, request: BlockRequest, letter: Str) {
-  _ = @receive(LibraryId(1), :block_reply(request, copy letter.bytes), start)
+fn Node.hear_block(edit self, query: BlockQuery, letter: Str) {
+  _ = @receive(LibraryId(1), :block_reply(query, copy letter.bytes), start)
 }
 
 // What it holds and sends
@@ -65,11 +65,11 @@ fn recipients(sent: [Envelope]) -> List<Int> {
   sent.map(envelope => Int(envelope.recipient)).sorted()
 }
 
-// The block and the recipient of each request for a block, in the order that they were sent.
+// The block and the recipient of each query for a block, in the order that they were sent.
 fn fetches(sent: [Envelope]) -> List<(Int, Int)> {
   sent.filter_map(envelope => {
-    :block_request(request) = envelope.message else return none
-    (request.block, Int(envelope.recipient))
+    :block_query(query) = envelope.message else return none
+    (query.block, Int(envelope.recipient))
   })
 }
 
@@ -190,14 +190,13 @@ test "a node that holds nothing doesn't poll" {
 
 test "an outvoted block is asked of one backer, and then of all, until the right bytes come" {
   var node = outvoted_node()
-  expect node.tick_at(1h) == [
-    Envelope { sender: poller, recipient: LibraryId(1), message: :block_request(request_for(1)) },
-  ]
-  node.hear_block(request_for(1), "z")
+  expect node.tick_at(1h)
+    == [Envelope { sender: poller, recipient: LibraryId(1), message: :block_query(query_for(1)) }]
+  node.hear_block(query_for(1), "z")
   expect node.holds("ax")
 
   expect recipients(node.tick_at(5h)) == [1, 2, 3, 4]
-  node.hear_block(request_for(1), "b")
+  node.hear_block(query_for(1), "b")
   expect node.holds("ab")
   expect node.tick_at(9h).is_empty()
 }
@@ -205,13 +204,13 @@ test "an outvoted block is asked of one backer, and then of all, until the right
 test "a block is repaired even if only the last of its backers sends it" {
   var node = outvoted_node()
   for hour in 1..=13 {
-    if recipients(node.tick_at(1h * hour)).has(4) { node.hear_block(request_for(1), "b") }
+    if recipients(node.tick_at(1h * hour)).has(4) { node.hear_block(query_for(1), "b") }
   }
 
   expect node.holds("ab")
 }
 
-test "requests go block by block, to each block's own backers in the order that they voted" {
+test "queries go block by block, to each block's own backers in the order that they voted" {
   var node =
     Node(poller, Config { ..config, sample_size: 7 }, Roster(8), [holding_of("xyz")], start)
   node.tick_at(0h)
@@ -219,7 +218,7 @@ test "requests go block by block, to each block's own backers in the order that 
   node.hear_votes([2, 7, 1, 6, 3, 4], "abc")
   expect fetches(node.tick_at(1h)) == [(0, 5), (1, 5), (2, 2)]
 
-  node.hear_block(request_for(0), "a")
+  node.hear_block(query_for(0), "a")
   for elapsed in [5h, 9h] {
     expect fetches(node.tick_at(elapsed))
       == [5, 2, 7, 1, 6, 3, 4].map(peer => (1, peer)) + [2, 7, 1, 6, 3, 4].map(peer => (2, peer))
@@ -234,7 +233,7 @@ test "a node that stalls past its deadline still asks the other backers, and giv
 
   (wait, held) = each((4h - 1s, "ab"), (4h, "ax"))
   expect fetches(node.tick_at(resumed + wait)).is_empty()
-  node.hear_block(request_for(1), "b")
+  node.hear_block(query_for(1), "b")
   expect node.holds(held)
 }
 
@@ -255,8 +254,8 @@ test "a node asks every backer while it can still take the block, however seldom
   for gap in gaps + [4, 4, 4] {
     hour += gap
     for envelope in node.tick_at(1h * hour) {
-      if Int(envelope.recipient) == supplier and envelope.message is :block_request(request) {
-        node.hear_block(request, "a")
+      if Int(envelope.recipient) == supplier and envelope.message is :block_query(query) {
+        node.hear_block(query, "a")
       }
     }
   }
@@ -280,7 +279,7 @@ test "voting and fetching each last 12 hours" {
 
   (elapsed, held) = each((24h - 1s, "a"), (24h, "x"))
   node.tick_at(elapsed)
-  node.hear_block(request_for(0), "a")
+  node.hear_block(query_for(0), "a")
   expect node.holds(held)
 }
 
@@ -288,22 +287,22 @@ test "a node goes on asking for the blocks that haven't come" {
   var node = polling_node("xy")
   node.hear_votes([1, 2, 3, 4], "ab")
   expect node.tick_at(1h).size == 2
-  node.hear_block(request_for(0), "a")
+  node.hear_block(query_for(0), "a")
   expect node.tick_at(5h).map(envelope => envelope.message)
-    == List.filled(4, Message.block_request(request_for(1)))
+    == List.filled(4, Message.block_query(query_for(1)))
 }
 
 test "a block that was sent for another poll isn't taken" {
   var node = outvoted_node()
   node.tick_at(1h)
-  node.hear_block(request_for(1, poll: each(0, 2)), "b")
+  node.hear_block(query_for(1, poll: each(0, 2)), "b")
   expect node.holds("ax")
 }
 
 test "a block isn't taken while the voting is open" {
   var node = polling_node("x")
   node.hear_votes([1, 2, 3], "a")
-  node.hear_block(request_for(0), "a")
+  node.hear_block(query_for(0), "a")
   expect node.holds("x")
 }
 
@@ -320,37 +319,36 @@ test "an agreement doesn't outlast its round" {
   node.tick_at(1h)
   node.tick_at(5h)
   if each(true, false) { node.crash() } else { node.tick_at(each(13h, 24h)) }
-  node.hear_block(request_for(1, poll: each(1, 2)), "b")
+  node.hear_block(query_for(1, poll: each(1, 2)), "b")
   expect node.holds("ax")
 }
 
 test "a node supplies the blocks that it has" {
   var node = node_holding([holding_of("ab")])
-  expect node.receive(LibraryId(1), :block_request(request_for(1)), start)
-    == :block_reply(request_for(1), ['b'])
+  expect node.receive(LibraryId(1), :block_query(query_for(1)), start)
+    == :block_reply(query_for(1), ['b'])
 
-  missing =
-    each(request_for(-1), request_for(2), BlockRequest { ..request_for(0), item: ItemId(9) })
-  expect node.receive(LibraryId(1), :block_request(missing), start) is none
+  missing = each(query_for(-1), query_for(2), BlockQuery { ..query_for(0), item: ItemId(9) })
+  expect node.receive(LibraryId(1), :block_query(missing), start) is none
 }
 
 test "a late copy of a block doesn't undo a curator's reversal" {
   var node = polling_node("xy")
   node.hear_votes([1, 2, 3, 4], "ab")
   node.tick_at(1h)
-  node.hear_block(request_for(0), "a")
+  node.hear_block(query_for(0), "a")
   expect node.holds("ay")
 
   expect node.apply_ruling(journal, :reverse_repair(0), start)
   expect node.apply_ruling(journal, :close_dispute(0), start)
-  node.hear_block(request_for(0), "a")
+  node.hear_block(query_for(0), "a")
   expect node.holds("xy")
 }
 
 test "a repair can be reversed after a crash" {
   var node = outvoted_node()
   node.tick_at(1h)
-  node.hear_block(request_for(1), "b")
+  node.hear_block(query_for(1), "b")
   node.crash()
   expect node.holds("ab")
   expect node.apply_ruling(journal, :reverse_repair(0), start)
@@ -388,8 +386,8 @@ test "a curator can reverse either of two repairs, and then the other" {
   var node = polling_node("xy")
   node.hear_votes([1, 2, 3, 4], "ab")
   node.tick_at(1h)
-  node.hear_block(request_for(0), "a")
-  node.hear_block(request_for(1), "b")
+  node.hear_block(query_for(0), "a")
+  node.hear_block(query_for(1), "b")
 
   (first, halfway) = each((0, "xb"), (1, "ay"))
   expect node.apply_ruling(journal, :reverse_repair(first), start)
@@ -427,14 +425,14 @@ test "a request can't drop a fetch until every backer has been asked, and the bl
 
   expect recipients(node.tick_at(resumed)) == [1, 2, 3, 4]
   expect node.request_at(journal, resumed)
-  node.hear_block(request_for(1, poll: each(1, 2)), "b")
+  node.hear_block(query_for(1, poll: each(1, 2)), "b")
   expect node.holds("ax") and node.holdings[journal].owed.get(1) == start + 1h
 }
 
 test "a request may drop a fetch whose first backer has sent all that was wanted" {
   var node = outvoted_node()
   node.tick_at(1h)
-  node.hear_block(request_for(1), "b")
+  node.hear_block(query_for(1), "b")
   expect node.request_at(journal, 2h)
 }
 
@@ -608,7 +606,7 @@ test "a repair is owed until it's made, or its block is found sound, disputed or
       }
       :delivery(block) => {
         bytes: List<u8> = [other_letter(blocks[block][0])]
-        node.hear_block(request_for(block, node.poll_count), bytes.utf8_lossy())
+        node.hear_block(query_for(block, node.poll_count), bytes.utf8_lossy())
         if fetching.swap_remove(block) {
           owed.swap_remove(block)
           blocks[block] = bytes

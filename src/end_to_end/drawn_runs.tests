@@ -114,7 +114,7 @@ test "a repair is made though its first three backers can't be reached" {
     == CommandResult { stdout: expected }
 }
 
-test "a block that comes at the first request is only asked for once" {
+test "a block that comes at the first query is only asked for once" {
   expected = """
     6 libraries, 1 item of 2 blocks, 3 days, seed 4
 

@@ -1,6 +1,6 @@
 import random
 import /src/holdings { Holding }
-import /src/messages { BlockRequest }
+import /src/messages { BlockQuery }
 import /src/names { LibraryId }
 import /src/runs/clock { start_of_day }
 import ./library { found_libraries }
@@ -31,7 +31,7 @@ fn Library.repair_with(edit self, bytes: [u8], now: Moment) {
   for invitation in invitations { _ = @node.receive(invitation.recipient, :vote(ballot), now) }
 
   _ = @node.tick(now, edit rng)
-  _ = @node.receive(LibraryId(1), :block_reply(BlockRequest { poll, item, block: 0 }, bytes), now)
+  _ = @node.receive(LibraryId(1), :block_reply(BlockQuery { poll, item, block: 0 }, bytes), now)
   expect @holding().blocks[0] == bytes
 }
 
