@@ -43,8 +43,37 @@ pub type Node {
   next_poll_at: Moment,  // when the next regular poll is due
   round: Round? = none,
 }
-  claim @roster.has(@id)
-  claim every item, holding in @holdings { holding.item == item }
+  // --- Repairs ---
+  // The spec's main rule: no message, timer or crash changes a block without the agreement of the
+  // open poll.
+  claim every pub method except [apply_ruling, decay] {
+    every item, before in old @holdings {
+      @holdings.get(item) is some(after)
+        and changes_are_agreed(before, after, old @round, @config.policy)
+    }
+  }
+  // Nothing that happens to a node loses the record of a repair.
+  claim every pub method {
+    every item, before in old @holdings {
+      @holdings.get(item) is some(after) and is_prefix(before.repairs, after.repairs)
+    }
+  }
+  // An agreed repair is never forgotten. Its block is owed while it's being fetched, and apart from
+  // a poll's verdict or a ruling, only repairing it ends that.
+  claim if @round is some(round) and round.phase is :fetching(wanted) {
+    @holdings.get(round.poll.item) is some(holding)
+      and every block, _ in wanted { holding.owed.has(block) }
+  }
+  claim every pub method except [tick, apply_ruling] {
+    every item, before in old @holdings {
+      @holdings.get(item) is some(after) and every block in 0..before.blocks.size {
+        after.owed.get(block)
+          == if is_newly_repaired(before, after, block) { none } else { before.owed.get(block) }
+      }
+    }
+  }
+
+  // --- Voting ---
   // The open poll is about a copy that the node holds, as it's cataloged now.
   claim if @round is some(round) {
     @holdings.get(round.poll.item) is some(holding)
@@ -93,6 +122,17 @@ pub type Node {
         and after.ends_at == before.ends_at
     }
   }
+  // Whatever happens, a copy is only newly called audited if the open poll had enough votes on it.
+  claim every pub method {
+    every item, before in old @holdings {
+      @holdings.get(item) is some(after)
+        and (after.last_audit == before.last_audit
+          or after.last_audit is none
+          or (old @round is some(round) and is_audit_of(before, round.poll, @config.policy)))
+    }
+  }
+
+  // --- Fetching ---
   // A fetch leaves out none of a block's backers, and lists nobody else.
   claim if @round is some(round) and round.phase is :fetching(wanted) {
     lists_majority_backers(wanted, round.poll)
@@ -111,31 +151,15 @@ pub type Node {
         or (@round is some(after) and after.poll == before.poll and after.phase is :fetching(_))
     }
   }
+
+  // --- Turns ---
   // Nothing changes the order of the items, and only a tick uses a turn or moves the next one.
   claim every pub method { @holdings.keys() == (old @holdings).keys() }
   claim every pub method except [tick] {
     @turn_count == old @turn_count and @next_poll_at == old @next_poll_at
   }
-  // Nothing that happens to a node loses the record of a repair.
-  claim every pub method {
-    every item, before in old @holdings {
-      @holdings.get(item) is some(after) and is_prefix(before.repairs, after.repairs)
-    }
-  }
-  // An agreed repair is never forgotten. Its block is owed while it's being fetched, and apart from
-  // a poll's verdict or a ruling, only repairing it ends that.
-  claim if @round is some(round) and round.phase is :fetching(wanted) {
-    @holdings.get(round.poll.item) is some(holding)
-      and every block, _ in wanted { holding.owed.has(block) }
-  }
-  claim every pub method except [tick, apply_ruling] {
-    every item, before in old @holdings {
-      @holdings.get(item) is some(after) and every block in 0..before.blocks.size {
-        after.owed.get(block)
-          == if is_newly_repaired(before, after, block) { none } else { before.owed.get(block) }
-      }
-    }
-  }
+
+  // --- Rulings ---
   // Only a curator closes a dispute, reverses a repair or changes the catalog.
   claim every pub method except [apply_ruling] {
     every item, before in old @holdings {
@@ -145,25 +169,13 @@ pub type Node {
         and every block, _ in before.disputes { after.disputes.has(block) }
     }
   }
+
+  // --- Who the node is ---
+  claim @roster.has(@id)
+  claim every item, holding in @holdings { holding.item == item }
   // Nothing changes the policy, or who the node and its peers are.
   claim every method {
     @config == old @config and @id == old @id and @roster == old @roster
-  }
-  // No message, timer or crash changes a block without the agreement of the open poll.
-  claim every pub method except [apply_ruling, decay] {
-    every item, before in old @holdings {
-      @holdings.get(item) is some(after)
-        and changes_are_agreed(before, after, old @round, @config.policy)
-    }
-  }
-  // Whatever happens, a copy is only newly called audited if the open poll had enough votes on it.
-  claim every pub method {
-    every item, before in old @holdings {
-      @holdings.get(item) is some(after)
-        and (after.last_audit == before.last_audit
-          or after.last_audit is none
-          or (old @round is some(round) and is_audit_of(before, round.poll, @config.policy)))
-    }
   }
 
 // Each block that differs wasn't in dispute, has the bytes that the round's poll agreed on for this
@@ -254,6 +266,20 @@ pub fn Node.polled_item(self) -> ItemId? { @round?.poll.item }
 
 // Does whatever has come due.
 pub fn Node.tick(edit self, now: Moment, edit rng: Rng) -> List<Envelope> {
+  // Each new poll invites a fresh sample, drawn from all of the peers.
+  claim if @poll_count != old @poll_count {
+    @round is some(round)
+      and any Roster.draw_peers(roster, poller) returned drawn {
+        roster == @roster and poller == @id and round.poll.invited == drawn
+      }
+  }
+
+  // The voting stays open until it's over, and doesn't open again.
+  claim if old @round is some(before) {
+    (@round is some(after) and after.poll.id == before.poll.id and after.phase is :voting)
+      == (before.phase is :voting and not is_voting_over(before, now))
+  }
+
   // Each poll whose voting is over is acted on, and no copy is touched otherwise.
   claim every item, before in old @holdings {
     @holdings.get(item) is some(after)
@@ -297,20 +323,6 @@ pub fn Node.tick(edit self, now: Moment, edit rng: Rng) -> List<Envelope> {
     if envelope.message is :block_query(query) {
       @round is some(round) and is_majority_backer(envelope.recipient, round.poll, query.block)
     }
-  }
-
-  // The voting stays open until it's over, and doesn't open again.
-  claim if old @round is some(before) {
-    (@round is some(after) and after.poll.id == before.poll.id and after.phase is :voting)
-      == (before.phase is :voting and not is_voting_over(before, now))
-  }
-
-  // Each new poll invites a fresh sample, drawn from all of the peers.
-  claim if @poll_count != old @poll_count {
-    @round is some(round)
-      and any Roster.draw_peers(roster, poller) returned drawn {
-        roster == @roster and poller == @id and round.poll.invited == drawn
-      }
   }
 
   // A regular poll is about the next item in order, and the one after is due an interval later.
