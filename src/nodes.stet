@@ -1,6 +1,6 @@
 // The rules that each library's node follows. A node uses no ports: it's given the time and the
 // messages that arrive, and returns the messages to send.
-part nodes/rulings
+part nodes/turns, nodes/rulings
 
 import random { Rng }
 import ./backers { WantedBlocks, backs_majority, is_majority_backer, lists_majority_backers }
@@ -445,39 +445,6 @@ pub fn Node.receive(edit self, sender: LibraryId, take message: Message, now: Mo
 // Loses what's only in memory. The poll count survives, or an old vote could match a new poll.
 pub fn Node.crash(edit self) { @round = none }
 
-// Starts an extra poll for an operator, in place of any that's in progress. The next tick sends its
-// invitations. Returns false if there's no such item, or if the node would be giving up on a block
-// before it has asked every backer, which only a crash or a ruling may make it do.
-pub fn Node.request_poll(edit self, item: ItemId, now: Moment, edit rng: Rng) -> Bool {
-  claim result
-    == (@holdings.has(item)
-      and if old @round is some(before) and before.phase is :fetching(wanted) {
-        wanted.is_empty() or has_asked_every_backer(before)
-      })
-
-  claim if result {
-    @poll_count == old @poll_count + 1
-      and @round is some(round)
-      and round.poll.item == item
-      and round.phase is :voting
-      and round.attempt == 0
-      and any Roster.draw_peers(roster, poller) returned drawn {
-        roster == @roster and poller == @id and round.poll.invited == drawn
-      }
-  } else {
-    identical(self, old self) and identical(rng, old rng)
-  }
-
-  // A request is no ruling: it changes no copy, nor what's audited, owed or in dispute.
-  claim identical(@holdings, old @holdings)
-
-  if not @holdings.has(item) { return false }
-  if @round is some(round) and round.has_unasked_backers() { return false }
-
-  @start_poll(item, now, edit rng)
-  true
-}
-
 // Damages the node's disk, without the node knowing. This is for the simulation.
 pub fn Node.decay(edit self, item: ItemId, block: Int, take bytes: List<u8>) {
   // Decay is let off the rule about agreement for this one block alone.
@@ -491,15 +458,6 @@ pub fn Node.decay(edit self, item: ItemId, block: Int, take bytes: List<u8>) {
   }
 
   @holdings[item].decay(block, bytes)
-}
-
-// Items take turns, so that one that can't be audited doesn't crowd out the rest.
-fn Node.start_regular_poll(edit self, now: Moment, edit rng: Rng) {
-  if @holdings.is_empty() { return }
-
-  @start_poll(@holdings.key_at(@turn_count % @holdings.size), now, edit rng)
-  @turn_count += 1
-  @next_poll_at = now + @config.poll_interval
 }
 
 fn Node.start_poll(edit self, item: ItemId, now: Moment, edit rng: Rng) {
