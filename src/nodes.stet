@@ -1,6 +1,6 @@
 // The rules that each library's node follows. A node uses no ports: it's given the time and the
 // messages that arrive, and returns the messages to send.
-part nodes/turns, nodes/rulings
+part nodes/voting, nodes/turns, nodes/rulings
 
 import random { Rng }
 import ./backers { WantedBlocks, backs_majority, is_majority_backer, lists_majority_backers }
@@ -210,12 +210,6 @@ spec fn records_whole_change(repair: Repair, before: Holding, after: Holding) ->
       after.blocks[block]
         == if block == repair.block { repair.installed } else { before.blocks[block] }
     }
-}
-
-// The round's votes are ready to be judged: all who were invited have answered, or time is up.
-spec fn is_voting_over(round: Round, now: Moment) -> Bool {
-  round.phase is :voting
-    and (now >= round.ends_at or every peer in round.poll.invited { round.poll.answered.has(peer) })
 }
 
 spec fn asks_about(message: Message, poll: Poll) -> Bool {
@@ -460,21 +454,6 @@ pub fn Node.decay(edit self, item: ItemId, block: Int, take bytes: List<u8>) {
   @holdings[item].decay(block, bytes)
 }
 
-fn Node.start_poll(edit self, item: ItemId, now: Moment, edit rng: Rng) {
-  holding = @holdings[item]
-  invited = @roster.draw_peers(@id, holding.wider_sample else @config.sample_size, edit rng)
-  id = PollId { poller: @id, number: @poll_count + 1 }
-  poll = Poll(id, holding.item, holding.edition, holding.blocks.size, invited)
-
-  @poll_count = id.number
-  @round = Round { poll, phase: :voting, ends_at: now + voting_time, send_at: now }
-}
-
-fn Node.record_vote(edit self, take vote: Vote) -> Reception {
-  edit round = @round else return :stale
-  if round.phase is :voting { round.poll.record(vote) } else { :stale }
-}
-
 fn Node.end_phase_if_due(edit self, now: Moment) {
   edit round = @round else return
   if now < round.ends_at and round.is_waiting() { return }
@@ -484,20 +463,6 @@ fn Node.end_phase_if_due(edit self, now: Moment) {
     // The ticks were so far apart that only the first backer has been asked.
     :fetching(_) if round.has_unasked_backers() => round.ends_at = now + resend_interval
     :fetching(_) => @round = none
-  }
-}
-
-fn Node.close_poll(edit self, now: Moment) {
-  round = @round.take() else return
-  findings = @holdings[round.poll.item].audit(round.poll, @config.policy, now)
-  if findings.is_conclusive { @audit_count += 1 }
-  if findings.wanted.is_empty() { return }
-
-  @round = Round {
-    poll: round.poll,
-    phase: :fetching(findings.wanted),
-    ends_at: now + fetching_time,
-    send_at: now,
   }
 }
 
@@ -537,9 +502,7 @@ fn Round.outgoing(self) -> List<Envelope> {
 
   sender = @poll.id.poller
   match @phase {
-    :voting => @poll.awaited().map(recipient => {
-      Envelope { sender, recipient, message: :invitation(@poll.id, @poll.item) }
-    })
+    :voting => @invitations()
     // Removing a block that has arrived puts the rest out of order.
     :fetching(wanted) => wanted.keys().sorted().flat_map(block => {
       backers = wanted[block]
