@@ -1,6 +1,6 @@
 // The rules that each library's node follows. A node uses no ports: it's given the time and the
 // messages that arrive, and returns the messages to send.
-part nodes/voting, nodes/turns, nodes/rulings
+part nodes/voting, nodes/fetching, nodes/turns, nodes/rulings
 
 import random { Rng }
 import ./backers { WantedBlocks, backs_majority, is_majority_backer, lists_majority_backers }
@@ -17,7 +17,6 @@ import ./verdicts { Policy, is_agreed }
 const voting_time = 12h
 const fetching_time = 12h
 const resend_interval = 4h
-const attempts_to_ask_every_backer = 2
 
 pub data Config {
   policy: Policy,
@@ -217,21 +216,6 @@ spec fn asks_about(message: Message, poll: Poll) -> Bool {
     :invitation(id, item) => id == poll.id and item == poll.item
     :block_query(query) => query.poll == poll.id and query.item == poll.item
     :vote(_) | :block_reply(_, _) => false
-  }
-}
-
-spec fn asks_for_block(sent: [Envelope], poll: Poll, block: Int, recipient: LibraryId) -> Bool {
-  query = BlockQuery { poll: poll.id, item: poll.item, block }
-  sent.has(Envelope { sender: poll.id.poller, recipient, message: :block_query(query) })
-}
-
-// A fetch's first attempt goes to one backer of each block, and its second to all of them. That
-// those queries really go out is a claim of `tick`.
-spec fn has_asked_every_backer(round: Round) -> Bool { round.attempt >= 2 }
-
-spec fn asks_every_backer(sent: [Envelope], poll: Poll, block: Int) -> Bool {
-  every vote in poll.votes {
-    if backs_majority(vote, poll, block) { asks_for_block(sent, poll, block, vote.voter) }
   }
 }
 
@@ -487,28 +471,10 @@ fn Round.is_waiting(self) -> Bool {
   }
 }
 
-fn Round.has_unasked_backers(self) -> Bool {
-  @phase is :fetching(_) and @is_waiting() and @attempt < attempts_to_ask_every_backer
-}
-
-// Asks for all that the round is waiting for. After the first attempt at a block, all of its
-// backers are asked, since any of them may be down, or may have decayed since it voted.
+// Asks for all that the round is waiting for.
 fn Round.outgoing(self) -> List<Envelope> {
-  claim if @phase is :fetching(wanted) and @attempt > 0 {
-    every block, backers in wanted {
-      every backer in backers { asks_for_block(result, @poll, block, backer) }
-    }
-  }
-
-  sender = @poll.id.poller
   match @phase {
     :voting => @invitations()
-    // Removing a block that has arrived puts the rest out of order.
-    :fetching(wanted) => wanted.keys().sorted().flat_map(block => {
-      backers = wanted[block]
-      asked = if @attempt == 0 { backers[..1] } else { backers[..] }
-      query = BlockQuery { poll: @poll.id, item: @poll.item, block }
-      asked.map(recipient => Envelope { sender, recipient, message: :block_query(query) })
-    })
+    :fetching(wanted) => @queries(wanted)
   }
 }
