@@ -1,6 +1,9 @@
 // The rules that each library's node follows. A node uses no ports: it's given the time and the
 // messages that arrive, and returns the messages to send.
-part nodes/voting, nodes/fetching, nodes/turns, nodes/rulings
+//
+// This file has what always holds of a node, by topic, and the steps that touch every topic: a
+// tick, a message, a crash and decay. Each topic's own code is in the part that's named for it.
+part nodes/repairs, nodes/voting, nodes/fetching, nodes/turns, nodes/rulings
 
 import random { Rng }
 import ./backers { WantedBlocks, backs_majority, is_majority_backer, lists_majority_backers }
@@ -176,49 +179,6 @@ pub type Node {
     @config == old @config and @id == old @id and @roster == old @roster
   }
 
-// Each block that differs wasn't in dispute, has the bytes that the round's poll agreed on for this
-// edition, and has its old bytes on record.
-spec fn changes_are_agreed(before: Holding, after: Holding, round: Round?, policy: Policy) -> Bool {
-  after.blocks.size == before.blocks.size and every block in 0..before.blocks.size {
-    own = digest_of(before.blocks[block])
-    after.blocks[block] == before.blocks[block]
-      or (round is some(open)
-        and open.phase is :fetching(_)
-        and open.poll.item == before.item
-        and open.poll.edition == before.edition
-        and is_agreed(open.poll, policy, block, own, digest_of(after.blocks[block]))
-        and not before.disputes.has(block)
-        and after.repairs.last() is some(repair)
-        and repair.block == block
-        and repair.replaced == before.blocks[block])
-  }
-}
-
-// A repair has been added, and it changed this block. That says nothing about the other blocks.
-spec fn is_newly_repaired(before: Holding, after: Holding, block: Int) -> Bool {
-  after.repairs.get(before.repairs.size) is some(repair)
-    and repair.block == block
-    and after.blocks.get(block) != before.blocks.get(block)
-}
-
-// The repair has the old and the new bytes of its block, and no other block differs.
-spec fn records_whole_change(repair: Repair, before: Holding, after: Holding) -> Bool {
-  before.blocks.get(repair.block) == repair.replaced
-    and after.blocks.size == before.blocks.size
-    and every block in 0..before.blocks.size {
-      after.blocks[block]
-        == if block == repair.block { repair.installed } else { before.blocks[block] }
-    }
-}
-
-spec fn asks_about(message: Message, poll: Poll) -> Bool {
-  match message {
-    :invitation(id, item) => id == poll.id and item == poll.item
-    :block_query(query) => query.poll == poll.id and query.item == poll.item
-    :vote(_) | :block_reply(_, _) => false
-  }
-}
-
 pub fn Node.new(
   id: LibraryId,
   config: Config,
@@ -240,6 +200,15 @@ pub fn Node.new(
 
 // What the poll in progress is about. No tick or message changes the copy of any other item.
 pub fn Node.polled_item(self) -> ItemId? { @round?.poll.item }
+
+// The message is an invitation to this poll, or a query for one of its blocks.
+spec fn asks_about(message: Message, poll: Poll) -> Bool {
+  match message {
+    :invitation(id, item) => id == poll.id and item == poll.item
+    :block_query(query) => query.poll == poll.id and query.item == poll.item
+    :vote(_) | :block_reply(_, _) => false
+  }
+}
 
 // Does whatever has come due.
 pub fn Node.tick(edit self, now: Moment, edit rng: Rng) -> List<Envelope> {
@@ -339,6 +308,34 @@ pub fn Node.tick(edit self, now: Moment, edit rng: Rng) -> List<Envelope> {
   outgoing
 }
 
+fn Node.end_phase_if_due(edit self, now: Moment) {
+  edit round = @round else return
+  if now < round.ends_at and round.is_waiting() { return }
+
+  match round.phase {
+    :voting => @close_poll(now)
+    // The ticks were so far apart that only the first backer has been asked.
+    :fetching(_) if round.has_unasked_backers() => round.ends_at = now + resend_interval
+    :fetching(_) => @round = none
+  }
+}
+
+// Reaching the quorum doesn't end the voting, since the slower votes may divide the poll.
+fn Round.is_waiting(self) -> Bool {
+  match @phase {
+    :voting => @poll.invited.any(peer => not @poll.answered.has(peer))
+    :fetching(wanted) => not wanted.is_empty()
+  }
+}
+
+// Asks for all that the round is waiting for.
+fn Round.outgoing(self) -> List<Envelope> {
+  match @phase {
+    :voting => @invitations()
+    :fetching(wanted) => @queries(wanted)
+  }
+}
+
 // A node answers whatever it's asked about what it holds, from its own copy, and says nothing else.
 // A vote names the poll that asked for it, so that it can't count in a later one.
 spec fn is_truthful_reply(
@@ -436,45 +433,4 @@ pub fn Node.decay(edit self, item: ItemId, block: Int, take bytes: List<u8>) {
   }
 
   @holdings[item].decay(block, bytes)
-}
-
-fn Node.end_phase_if_due(edit self, now: Moment) {
-  edit round = @round else return
-  if now < round.ends_at and round.is_waiting() { return }
-
-  match round.phase {
-    :voting => @close_poll(now)
-    // The ticks were so far apart that only the first backer has been asked.
-    :fetching(_) if round.has_unasked_backers() => round.ends_at = now + resend_interval
-    :fetching(_) => @round = none
-  }
-}
-
-// It doesn't matter who sent the bytes, since they're only taken if they match the winning digest.
-fn Node.accept_block(edit self, query: BlockQuery, take bytes: List<u8>, now: Moment) {
-  edit round = @round else return
-  if query.poll != round.poll.id { return }
-
-  if edit round.phase is :fetching(wanted) {
-    edit holding = @holdings[round.poll.item]
-    if holding.repair(round.poll, @config.policy, query.block, bytes, now) {
-      wanted.swap_remove(query.block)
-    }
-  }
-}
-
-// Reaching the quorum doesn't end the voting, since the slower votes may divide the poll.
-fn Round.is_waiting(self) -> Bool {
-  match @phase {
-    :voting => @poll.invited.any(peer => not @poll.answered.has(peer))
-    :fetching(wanted) => not wanted.is_empty()
-  }
-}
-
-// Asks for all that the round is waiting for.
-fn Round.outgoing(self) -> List<Envelope> {
-  match @phase {
-    :voting => @invitations()
-    :fetching(wanted) => @queries(wanted)
-  }
 }
