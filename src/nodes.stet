@@ -30,7 +30,13 @@ pub data Config {
 type Phase = voting | fetching(WantedBlocks)
 
 // The poll in progress, which is all that a crash loses.
-type Round { poll: Poll, phase: Phase, ends_at: Moment, send_at: Moment, attempt: Size = 0 }
+type Round {
+  poll: Poll,
+  phase: Phase,
+  ends_at: Moment,    // this phase's deadline
+  send_at: Moment,    // when to ask next for whatever is unanswered
+  attempt: Size = 0,  // how many times this phase has asked
+}
 
 pub type Node {
   pub readonly id: LibraryId,
