@@ -40,6 +40,7 @@ A run:
 Polls:
 - A node runs one poll at a time. It invites `--sample` peers at first, or every peer if it has
   fewer. A widened poll may widen the next again, and draws its peers as a larger `--sample` would.
+  A late, repeated or uninvited vote is no answer, so it never widens one.
 - Voting lasts at most 12 hours, and fetching has 12 hours more. What's unanswered is asked again
   every 4 hours.
 - `--quorum` can't go below 2, or `--majority` below 51. `--majority 100` turns every would-be
@@ -54,12 +55,13 @@ Polls:
   invitations go out. It isn't tried again, and nor is a refused request.
 
 Repairs:
+- A copy that's outvoted at its first audit is repaired like any other.
 - A block is first asked of the backer whose vote arrived first, and after that of all its backers:
   from the lowest block up, and for each in the order that the votes arrived.
 - If a fetch's 12 hours are up before every backer has been asked, which takes a node that stalls
   without crashing, it asks them all at its next tick, and waits 4 hours more.
-- Owing a repair raises no dispute. A poll that finds the block sound ends the debt, even if another
-  block was short of votes.
+- A block is owed once, and keeps its first day if later polls outvote it again. Owing raises no
+  dispute. A poll that finds the block sound ends that, even if another block was short of votes.
 
 Disputes and rulings:
 - A block has at most one open dispute at each library. Closing it hands the block back to the

@@ -1,24 +1,22 @@
 # audit
 
-Libraries that collect the same journals can't assume that any copy is the master. So each one's
-node polls a sample of its peers about an item, and compares it block by block with the copies of
-the same edition. A strong majority for other bytes repairs a block, and a close result goes to a
-curator. Every repair can be reversed. If other editions leave a poll short of votes, the item's
-later polls invite twice as many peers.
+This program shows how well a group of libraries can keep their journals intact when no copy is the
+master. Each library runs a *node*, which polls some of its peers about an item, and compares their
+copies with its own, block by block. If a strong majority holds other bytes, the node repairs its
+block, and keeps the old bytes so that the repair can be reversed. If the result is close, it raises
+a dispute for a curator.
 
-This project has the rules that a node follows, and a command that runs many nodes through decay,
-crashes and an unreliable network. It draws those by chance, or follows a drill that you write.
+The command runs many such nodes through decay, crashes and an unreliable network, and reports what
+happened. It draws those troubles by chance, or follows a *drill* that you write.
 
 ## Running it
 
+Build the program, and simulate twelve libraries for a year:
+
     stet build
     tmp/main --rows 3
-    tmp/main --loss 0.4 --repeat 0.5 --crash 0.1                # a bad year
-    tmp/main --revised 1 --miscataloged 1 --curator-days 1000   # mixed-up editions, and no curator
-    tmp/main drill drill.txt --days 3                           # your own scenario: see below
-    tmp/main --help
 
-The same options always give the same run, and `--seed` picks another. The first run above prints:
+That prints:
 
     12 libraries, 20 items of 8 blocks, 365 days, seed 1
 
@@ -49,45 +47,16 @@ The same options always give the same run, and `--seed` picks another. The first
     16    365   7        2        never
     7     29    2        1        day 335
 
-`votes` is how many of the peers who voted backed the repair, and a repair `stands` unless it was
-reversed, even if its block has changed again. `split` is how many libraries held each version of
-the block, with the poller's first. An audit means that a copy was compared, not that it's sound.
-A repair is owed from the day that a poll agrees on it, until the block is repaired, is found sound
-or goes into dispute, or its copy is recataloged as another edition.
-
-Within their groups, repairs and disputes go by the day and hour at which they were made or raised,
-newest first. Ties go by library, item and block, lowest first.
-
 Here library 5 had cataloged a second edition of item 15 as the first, so two of its blocks were
 taken for damage, until the curator reversed that. Items 5 and 16 each have an edition that too few
 libraries hold for it to be audited.
 
-Lost votes can make a divided item look settled, since a silent peer doesn't count against a repair.
-And a block that's damaged at too many libraries can't be repaired: no bytes have a strong majority,
-and a curator can't put in new ones. A library doesn't back a block that it has in dispute, though
-its vote counts in every other way. If that leaves too few backers, the poller raises a dispute too.
+The same options always give the same run, and `--seed` picks another. `--help` lists the options.
+For a bad year, try `tmp/main --loss 0.4 --repeat 0.5 --crash 0.1`.
 
-The curators visit at the start of day 30, day 60 and so on, or as `--curator-days` says. Days count
-from 0, so a visit on day N takes a run of more than N days. **Closing a dispute doesn't mend its
-block.** Just after a visit, few disputes are open however many blocks are damaged, so read
-`damaged at the end` too.
+To rehearse a story of your own, write a drill and run it:
 
-The command exits with 2 for a wrong option, with 1 if it can't print the report, and with 102 if
-it's refused memory. Nothing else limits a scenario's size. A million blocks, over all libraries,
-take about 140 MB in items of 8 blocks, and up to 460 MB in tiny or huge items. Each library, repair
-and dispute takes about 1 KB more. A poll's time grows with the square of the peers that it invites,
-so a very rare edition slows a run of many thousands of libraries.
-
-Those figures are for the default sample and network. A vote takes 33 bytes for each of its item's
-blocks, while it travels and until its poll ends. So with huge items, wide polls or many delayed
-messages can take several GB.
-
-## Writing a drill
-
-`tmp/main drill FILE` rehearses your own holdings, outages and rulings under the same node rules,
-with no chance and no simulated curators. It takes only `--days`, `--poll-days`, `--quorum` and
-`--majority`, with the usual defaults. With this in drill.txt:
-
+    cat > drill.txt <<END
     # Fir holds the second edition, cataloged as the first.
     hold oak gazette 1 cover news
     hold elm gazette 1 cover news
@@ -98,8 +67,10 @@ with no chance and no simulated curators. It takes only `--days`, `--poll-days`,
     at 1 9 recatalog fir gazette 2
     at 1 9 close fir gazette 1
     at 1 9 close fir gazette 1
+    END
+    tmp/main drill drill.txt --days 3
 
-`tmp/main drill drill.txt --days 3` prints:
+That prints:
 
     Votes  32 counted, 28 for other editions, 0 repeated, 0 too late, 0 uninvited
     Polls  15 started, 8 conclusive
@@ -120,6 +91,126 @@ with no chance and no simulated curators. It takes only `--days`, `--poll-days`,
     oak      gazette  1        day 1       -     -         cover news
     elm      gazette  1        day 1       -     -         cover news
     ash      gazette  1        day 1       -     -         cover news
+
+## What is proved, and what is only tested
+
+The proofs take two blocks to be the same if their SHA-256 digests are, and trust the network to say
+who sent a message. Nothing is really saved to a disk: a crash is taken to lose only the poll in
+progress. Words such as *quorum* and *backer* are defined [below](#how-a-block-is-judged).
+
+**Proved of a node,** for any messages in any order, and with crashes between any two of its steps:
+- Apart from decay and a curator's reversal, a block changes only to bytes that outvote it in the
+  poll in progress. More than half of the copies compared hold them, and a quorum backs them. Bytes
+  that two libraries share are never set aside as random damage.
+- A vote counts exactly when it arrives during the voting, is an invited library's first answer, and
+  is for this poll, item and edition. So a vote from an earlier poll never counts. A node's own vote
+  gives its copy's edition, present bytes and disputed blocks.
+- Voting stays open until all who were invited have answered, or its deadline has come, unless a
+  crash, a curator's ruling on that item or an operator's request for a poll drops it first.
+- When the votes are judged, every divided block goes into dispute. No poll changes a disputed
+  block, and a dispute stays open until a curator closes that very one.
+- The node then starts to fetch each outvoted block that isn't in dispute, and takes the agreed
+  bytes if they arrive before the fetch ends, and still outvote it. It asks only backers. Unless a
+  crash or a ruling ends the poll, it asks them all before it gives up, though a request can end the
+  fetch before their answers arrive.
+- A repair is *owed* from the start of its first fetch, exactly until the block is repaired, is
+  found sound or goes into dispute, or the copy is recataloged as another edition.
+- A repair's record has the bytes that it replaced, names just its backers, and is never lost. Only
+  a curator reverses a repair, and each can be reversed once. That puts exactly those bytes back,
+  keeps the ones that it takes out, and changes no other block.
+- A copy is only called audited by a poll that had a quorum of votes, and no block that was short of
+  them. Recataloging it as another edition takes that away.
+- Each poll makes a new draw of different peers. A copy's polls widen, to twice as many peers or to
+  all, exactly when voting ends short of a quorum with an answer for another edition. Only
+  recataloging it as another edition undoes that.
+- Items take their regular turns in a fixed order. A request uses no turn, changes no copy, and
+  doesn't change when the next turn is due.
+- No message or ruling makes a node panic as it handles it, and nor does judging any set of votes.
+
+**Proved of a run,** after its options and any drill are parsed, and before its report is laid out:
+- Every node has the settings in the options, and hears only what the network or a drill's links
+  hand over, under the sender's name that's on it.
+- A block that's undamaged before the simulated curators' visit has the same bytes after it, and
+  they never visit after the run's last day.
+- A drill's history accounts for every change. Replayed on the starting copies, each `OLD -> NEW`
+  starts from what was there, and the result is exactly the final editions and words.
+- Apart from `damage`, a drill can't bypass a node's rules. Any damage, ruling or request is one
+  that the drill has for that copy, and a request that's listed as refused changes nothing else.
+
+It's also proved that if a drill can't be read, or the parser finds a mistake, the command reports
+one error, writes nothing to standard output, and exits with 2.
+
+**Only tested:**
+- That damage does get repaired: that the draw of peers is even, that invitations and reminders go
+  out, that voting and fetching last as long as they should, and that backers are asked in order.
+- That the digest is the SHA-256 of the whole block.
+- Which libraries a dispute names, that a repair names each backer once and in order, and the counts
+  of votes and audits.
+- That the network, or a drill's links, hand over only what a node sent, under its real name.
+- The parsing of options and drills, crashes and outages, that each running node does what's due
+  every hour, and the printed reports.
+- In a drawn run: the network's faults, the decay, that the curators come when they're due, and the
+  rest of what they do.
+- In a drill: that each event happens once and on time, that messages arrive on time and in order,
+  that a ruling or request is refused during an outage and otherwise reaches its node, which repair
+  a `reverse` picks, and the history's times, causes, names, disputes, closings and refusals.
+
+Some indexes and arithmetic are only checked at run time, and the program stops if one of those
+checks fails. The proofs there cover the calls that return, and none covers running out of memory.
+
+## Warnings
+
+- **Closing a dispute doesn't mend its block.** Just after the curators' visit, few disputes are
+  open however many blocks are damaged, so read `damaged at the end` too.
+- **A block that's damaged at too many libraries can't be repaired.** No bytes have a strong
+  majority, and a curator can't put in new ones.
+- **Lost votes can make a divided item look settled,** since a silent peer doesn't count against a
+  repair.
+- **An edition is whatever a library's catalog says when it votes,** so a miscataloged copy can be
+  repaired into another edition. A copy with another number of blocks counts as another edition too,
+  so one that's cut short isn't repaired or disputed.
+- **An audit means that a copy was compared, not that it's sound.** Nothing promises that a copy
+  gets one, and repeated requests can put off or drop its polls for as long as they go on.
+- **Nothing limits the size of a run,** so a large one can use up your memory. See
+  [Time and memory](#time-and-memory).
+
+## How a block is judged
+
+A *quorum* is `--quorum` peers, 3 by default. A *strong majority* is `--majority` percent of the
+copies compared, 75 by default, counting the poller's own. Once a quorum has voted, a block is:
+- *sound* if a strong majority holds the poller's bytes, or if more than half do and no two of the
+  other copies match.
+- *outvoted* if a strong majority holds the same other bytes, and its *backers* are a quorum. Those
+  are the holders who didn't have the block in dispute when they voted. If more than half of the
+  copies hold those bytes, and no two of the rest match, the poller's included, only the
+  poller's copy counts against the majority. So 1-4-1 is judged as 4 of 5, while 1-3-1-1 and 1-6-2
+  are judged on all of their copies.
+- *short of votes* if other bytes have a strong majority of all the copies, but fewer holders than a
+  quorum. It's neither repaired nor disputed. Every block is short of votes if no quorum voted.
+- *divided* otherwise.
+
+A library that has a block in dispute doesn't back it, though its vote counts in every other way. If
+that leaves too few backers, the poller raises a dispute too.
+
+## Reading a drawn run's report
+
+- `votes` is how many of the peers who voted backed the repair. A repair `stands` unless it was
+  reversed, even if its block has changed again.
+- `split` is how many libraries held each version of the block, with the poller's first.
+- A repair is listed as owed if a poll has agreed on it, but it hasn't been made or called off.
+- Within their groups, repairs and disputes go by the day and hour at which they were made or
+  raised, newest first. Ties go by library, item and block, lowest first.
+- The curators visit at the start of day 30, day 60 and so on, or as `--curator-days` says. Days
+  count from 0, so a visit on day N takes a run of more than N days.
+
+The command exits with 2 for a wrong option, with 1 if it can't print the report, and with 102 if
+it's refused memory.
+
+## Writing a drill
+
+`tmp/main drill FILE` runs your own holdings, outages and rulings under the same node rules, with no
+chance and no simulated curators. It takes only `--days`, `--poll-days`, `--quorum` and
+`--majority`, with the usual defaults.
 
 `hold LIBRARY ITEM EDITION WORD...` declares a copy, with a word for each block.
 `at DAY HOUR EVENT` schedules one of these, in any order, naming only what earlier lines hold:
@@ -167,148 +258,36 @@ blocks.
 A drill with a mistake, even past the run's end, exits with 2 and only explains the first such line.
 One that can't be read, or has no `hold`, exits with 2 as well.
 
-Nothing limits a drill's size. Since every poll invites everyone, a year takes about 3 s for 100
-libraries, and so does a single day for 1,000. Each copy of a few words takes about 1 KB, and so
-does each line of the history. A message takes memory for each of its link's delays. Votes on long
-items take the most: 100 libraries with an item of 10,000 words need about 3 GB.
+## Time and memory
 
-## How sure it is
+In a drawn run, a million blocks over all libraries take about 140 MB in items of 8 blocks, and up
+to 460 MB in tiny or huge items. Each library, repair and dispute takes about 1 KB more. Those
+figures are for the default sample and network. A vote takes about 32 bytes for each of its item's
+blocks, while it travels and until its poll ends, so with huge items, wide polls or many delayed
+messages can take several GB. A poll's time grows with the square of the peers that it invites, so a
+very rare edition slows a run of many thousands of libraries.
 
-Two blocks count as the same if their SHA-256 digests are. The network is trusted to say who sent a
-message. Nothing is really saved to a disk: a crash is taken to lose only the poll in progress.
-
-An edition is whatever a library's catalog says when it votes, so the proofs don't stop a
-miscataloged copy from being repaired into another edition. A copy with another number of blocks
-counts as another edition too, so one that's cut short isn't repaired or disputed.
-
-A *quorum* is `--quorum` peers. A *strong majority* is `--majority` percent of the copies compared,
-counting the poller's own. Once a quorum has voted, a block is:
-- *sound* if a strong majority holds the poller's bytes, or if more than half do and no two of the
-  other copies match.
-- *outvoted* if a strong majority holds the same other bytes, and its *backers* are a quorum. Those
-  are the holders who didn't have the block in dispute when they voted. If more than half of the
-  copies hold those bytes, and no two of the rest match, the poller's included, only the
-  poller's copy counts against the majority. So 1-4-1 is judged as 4 of 5, while 1-3-1-1 and 1-6-2
-  are judged on all of their copies.
-- *short of votes* if other bytes have a strong majority of all the copies, but fewer holders than a
-  quorum. It's neither repaired nor disputed. Every block is short of votes if no quorum voted.
-- *divided* otherwise.
-
-A *tick* is when a node does what's due, which in a run is every hour that it's up.
-
-### Proved of a node
-
-These hold for any messages in any order, and with crashes between any two of the node's steps.
-
-Votes:
-- Each poll picks the peers to invite in a new draw from all of them. They're all different, and as
-  many as it's meant to have. Sending the invitations is only tested.
-- A poll starts with no votes. One counts exactly when it arrives during the voting, is its sender's
-  first answer, comes from an invited library, and is for this poll, item and edition.
-- A poll's number is never used twice, so a vote from an earlier poll never counts.
-- A node's own vote gives its copy's edition, present bytes and disputed blocks, and names the poll
-  that asked.
-- Voting stays open until all who were invited have answered, or its deadline has come. The votes
-  are judged at the next tick, unless the poll is first dropped by a crash, a ruling about the same
-  item, or a request for another poll.
-- A copy is only called audited by a poll about it that had a quorum of votes, and no block that was
-  short of them. No ruling makes it so, and recataloging it as another edition takes that away.
-- A copy's polls widen, to twice as many peers or to all, exactly when voting ends short of a quorum
-  with an answer for another edition. Only recataloging it as another edition undoes that.
-
-Repairs and disputes:
-- Apart from decay and a curator's reversal, a block changes only to bytes that outvote it in the
-  poll in progress. More than half of the copies compared hold them, and a quorum backs them.
-- Bytes that two libraries share are never set aside as random damage.
-- When the votes are judged, every divided block goes into dispute. No poll changes a disputed
-  block, and a dispute stays open until a curator closes that very one.
-- The node then starts fetching each outvoted block that isn't in dispute, and takes the agreed
-  bytes if they arrive before the fetch ends, and still outvote what the block holds then.
-- Only a backer is asked for a block. A repair's record names all of its backers, and nobody else.
-- Unless a crash or a ruling ends the poll, a node asks every backer before it gives up on a block.
-  A request for another poll can still end the fetch before their answers arrive.
-- A repair is owed from the start of its first fetch, and keeps that date. It stays owed exactly
-  until the block is repaired, is found sound or goes into dispute, or the copy is recataloged as
-  another edition. Being owed changes no block.
-- A repair records the bytes that it replaced, and that record is never lost.
-- Only a curator reverses a repair, and each can be reversed once. That puts exactly the replaced
-  bytes back, keeps the ones that it takes out, and changes no other block.
-
-Turns and requests:
-- A node takes up a request for a poll unless it doesn't hold the item, or has yet to ask every
-  backer for a missing block. It starts a new poll about that item, and changes no copy. A refused
-  request leaves the node as it was.
-- Items take their regular turns in a fixed order. A request uses no turn, gives none back, and
-  doesn't change when the next is due.
-- Once a regular poll is due, it starts at the first tick at which no other poll is still going on.
-  The next is due a whole interval after that start.
-
-None of this promises that a copy gets audited. Repeated requests can put off or drop its polls for
-as long as they go on.
-
-No message or ruling makes a node panic as it handles it, and nor does judging any set of votes.
-
-### Proved of a drawn run
-
-- Every node's settings are the quorum, majority, sample size and poll interval in the parsed
-  options, for the whole run.
-- A node hears only what the network hands over, under the sender's name that's on it.
-- A block that's undamaged before the curators' visit has the same bytes after it.
-- The curators never visit after the run's last day.
-
-### Proved of a drill
-
-These cover the run itself, after the file is parsed and before the report is laid out.
-- The history accounts for every change. Replayed on the starting copies, each `OLD -> NEW` starts
-  from what was there, and the result is exactly the final editions and words.
-- Apart from `damage`, a drill can't bypass a node's rules. Its nodes are those above, with the
-  settings in the parsed options, and none is swapped for a new one.
-- A node hears only what the links hand over, under the sender's name that's on it.
-- Any damage, ruling or request is one that the drill has for that copy.
-- A request that's listed as refused changes nothing but the history.
-
-It's also proved that if the file can't be read, or the parser finds a mistake, the command reports
-one error, writes nothing to standard output, and exits with 2.
-
-### Only tested
-
-- That the digest is the SHA-256 of the whole block.
-- That the draw is even, so that every peer gets its turn.
-- That damage does get repaired: that invitations and reminders go out, that voting and fetching
-  last as long as they should, and that backers are asked in the right order.
-- Which libraries a dispute names, that a repair names each backer once and in order, and the counts
-  of votes and audits.
-- That the network, or a drill's links, hand over only what a node sent, under its real name.
-- In both kinds of run: the parsing of the options, the crashes and outages, that each running node
-  ticks every hour, and the printed report.
-- In a drawn run: the network's faults, the decay, that the curators come when they're due, and the
-  rest of what they do.
-- In a drill:
-  - The parsing, and that it finds every mistake.
-  - That each event happens once and on time, and that messages arrive on time and in order.
-  - That a request or ruling is refused during an outage, and otherwise reaches its node.
-  - Which repair a `reverse` picks.
-  - The history's times, causes, names, disputes, closings and refusals.
-
-### Checked at run time
-
-Some indexes and arithmetic aren't proved safe, in a node's tick or request, in a drawn run and in a
-drill. If one of those checks fails, the program stops. The proofs there cover the calls that
-return, and no proof covers running out of memory.
+In a drill every poll invites everyone, so a year takes about 3 s for 100 libraries, and so does a
+single day for 1,000. Each copy of a few words takes about 1 KB, and so does each line of the
+history. A message takes memory for each of its link's delays. Votes on long items take the most:
+100 libraries with an item of 10,000 words need about 3 GB.
 
 ## Where things are
 
 | In src/ | What it has |
 |-|-|
-| rosters.stet | which peers a poll invites |
-| polls.stet | which votes count |
-| verdicts.stet | what the votes say about a block |
+| rosters.stet, polls.stet | which peers a poll invites, and which votes count |
+| backers.stet, verdicts.stet | who backs a block's bytes, and what the votes say about it |
 | holdings.stet | a copy of an item, with its repairs, reversals and disputes |
-| nodes.stet, messages.stet | what a node sends, and what it does with what arrives |
+| nodes.stet, messages.stet | what always holds of a node, what it sends, and what it does with what arrives |
+| nodes/ | a node's repairs, voting, fetching, turns and rulings |
+| runs/ | what both kinds of run share: the clock, defaults, messages in transit and wording |
 | simulation/ | a drawn run's network, libraries, curators and report |
-| drill/plans.stet | how a drill is read |
-| drill/rehearsal.stet, drill/links.stet | a drill's hours, outages and network |
-| drill/consortium.stet, drill/history.stet | a drill's nodes, and the record of what changes their copies |
-| drill/debrief.stet | a drill's report |
+| drill/ | how a drill is read (plans), run (rehearsal, links, consortium) and reported (history, debrief) |
+| end_to_end/ | tests that run the command and compare its whole report, by topic |
 
-NOTES.md has the decisions that SPEC.md left open.
+A rule's tests are in the .tests file beside its code, and main.tests has those of the command line.
+The scripts in test/ run the built program on large inputs. To check a change, run
+`stet prove --thorough` and `stet test --thorough --scripts`.
+
+NOTES.md has the rules that must always hold, and those that neither this page nor SPEC.md gives.
