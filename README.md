@@ -262,7 +262,7 @@ One that can't be read, or has no `hold`, exits with 2 as well.
 
 In a drawn run, a million blocks over all libraries take about 140 MB in items of 8 blocks, and up
 to 460 MB in tiny or huge items. Each library, repair and dispute takes about 1 KB more. Those
-figures are for the default sample and network. A vote takes about 32 bytes for each of its item's
+figures are for the default sample and network. A vote takes up to 33 bytes for each of its item's
 blocks, while it travels and until its poll ends, so with huge items, wide polls or many delayed
 messages can take several GB. A poll's time grows with the square of the peers that it invites, so a
 very rare edition slows a run of many thousands of libraries.
@@ -276,7 +276,7 @@ history. A message takes memory for each of its link's delays. Votes on long ite
 
 | In src/ | What it has |
 |-|-|
-| rosters.stet, polls.stet | which peers a poll invites, and which votes count |
+| rosters.stet, polls.stet, block_sets.stet | which peers a poll invites, and which votes count |
 | backers.stet, verdicts.stet | who backs a block's bytes, and what the votes say about it |
 | holdings.stet | a copy of an item, with its repairs, reversals and disputes |
 | nodes.stet, messages.stet | what always holds of a node, what it sends, and what it does with what arrives |

@@ -1,5 +1,5 @@
 // Small copies and polls for tests. A copy is written as text, with one letter for each block.
-import bitset { BitSet }
+import ./block_sets { BlockSet }
 import ./holdings { Holding }
 import ./names { Edition, ItemId, LibraryId, PollId, digest_of }
 import ./polls { Ballot, Poll, Vote }
@@ -24,7 +24,7 @@ pub fn blocks_of(letters: Str) -> List<List<u8>> {
 
 pub fn ballot_for(letters: Str, poll: PollId = poll_id) -> Ballot {
   digests = blocks_of(letters).map(block => digest_of(block))
-  Ballot { poll, item: journal, edition: first_edition, digests, disputed: BitSet() }
+  Ballot { poll, item: journal, edition: first_edition, digests, disputed: BlockSet() }
 }
 
 // A poll that has invited libraries 1 to `peer_count`.

@@ -1,6 +1,6 @@
 // A library's copy of one item, and its history. Only this module changes a block.
-import bitset { BitSet }
 import ./backers { WantedBlocks, are_majority_backers, backers_of, lists_majority_backers }
+import ./block_sets { BlockSet }
 import ./names { Digest, Edition, ItemId, LibraryId, PollId, digest_of }
 import ./polls { Ballot, Poll }
 import ./verdicts {
@@ -88,8 +88,7 @@ pub fn Holding.ballot(self, poll: PollId) -> Ballot {
   claim result.poll == poll and describes(result, self)
 
   digests = @blocks.map(bytes => digest_of(bytes))
-  var disputed = BitSet()
-  for block, _ in @disputes { disputed.add(block) }
+  disputed = BlockSet.of_keys(@disputes, @blocks.size)
   Ballot { poll, item: @item, edition: @edition, digests, disputed }
 }
 

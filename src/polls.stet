@@ -1,5 +1,5 @@
 // One poll about one item, and which votes count in it.
-import bitset { BitSet }
+import ./block_sets { BlockSet }
 import ./names { Digest, Edition, ItemId, LibraryId, PollId }
 
 // What a voter's copy held when it was asked, as one digest for each block.
@@ -8,9 +8,7 @@ pub data Ballot {
   item: ItemId,
   edition: Edition,
   digests: List<Digest>,
-  // The blocks that were waiting for a curator. A large poll spends its time on making and moving
-  // ballots, and nearly all have no disputes. A BitSet is small, and allocates nothing while empty.
-  disputed: BitSet,
+  disputed: BlockSet,  // the blocks that were waiting for a curator
 }
 
 pub data Vote { voter: LibraryId, ballot: Ballot }
