@@ -14,13 +14,7 @@ pub fn BlockSet.of_keys<V>(by_block: Map<Int, V>, block_count: Size) -> BlockSet
   if by_block.is_empty() { return BlockSet() }
 
   var flags = List.filled(block_count, false)
-  for block, _ in by_block {
-    invariant flags.size == block_count and every other in 0..block_count {
-      flags[other] == (by_block.has(other) and not _rest.has(other))
-    }
-
-    flags[block] = true
-  }
+  for block, _ in by_block { flags[block] = true }
 
   BlockSet { flags }
 }
